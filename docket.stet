@@ -6,10 +6,13 @@ must be proved
 must not panic
 must terminate
 
+import ./number
 import ./years
 
-pub type TwoDigits = years.TwoDigits
+pub type DocketNumber = number.DocketNumber
+pub type Natural = number.Natural
 
-pub type Year = years.Year
-pub type FirstYear = years.FirstYear
 pub type PivotWindow = years.PivotWindow
+pub type FirstYear = years.FirstYear
+pub type TwoDigits = years.TwoDigits
+pub type Year = years.Year

@@ -1,0 +1,102 @@
+// The structured docket number, and how two of them compare.
+//
+// Only this module can look inside the seal around a sequence, so keep it small. It gives a sealed
+// sequence to no other code, not even the package's own writer.
+
+import ./years { Year }
+
+sealed Hidden
+
+pub type Natural = Int where 0 <= it
+
+// Every sequence is kept in a seal, which also hides it from debug prints and from formats such as
+// JSON. `is_sealed` says whether `sequence()` may give it out.
+pub type DocketNumber {
+  pub readonly office: Natural?,
+  pub readonly year: Year,
+  pub readonly case_type: Text?,    // This is in capitals, as in "CV".
+  pub readonly judges: List<Text>,  // So is each judge's set of initials.
+  pub readonly is_sealed: Bool,
+  hidden: Hidden<Natural>,
+}
+
+internal fn from_parts(
+  office: Natural?,
+  year: Year,
+  take case_type: Text?,
+  sequence: Natural,
+  take judges: List<Text>,
+) -> DocketNumber {
+  DocketNumber { office, year, case_type, judges, is_sealed: false, hidden: Hidden(sequence) }
+}
+
+fn DocketNumber.revealed(self) -> Natural { reveal @hidden }
+
+// The sequence, sealed or not, for other modules' claims. Their code can't call this.
+internal spec fn DocketNumber.true_sequence(self) -> Int { @revealed() }
+
+// Returns none if the case is sealed.
+pub fn DocketNumber.sequence(self) -> Natural? {
+  claim if @is_sealed { result is none } else { result == @true_sequence() }
+
+  if @is_sealed { none } else { @revealed() }
+}
+
+// Returns this number, marked as that of a sealed case. Nothing takes the mark off again.
+pub fn DocketNumber.seal(self) -> DocketNumber {
+  claim result.is_sealed and names_same_case(result, self) and result.judges == @judges
+
+  var marked = copy self
+  marked.is_sealed = true
+  marked
+}
+
+pub fn DocketNumber.without_judges(self) -> DocketNumber {
+  claim result.judges.is_empty() and names_same_case(result, self)
+  claim result.is_sealed == @is_sealed
+
+  DocketNumber {
+    office: @office,
+    year: @year,
+    case_type: @case_type,
+    judges: [],
+    is_sealed: @is_sealed,
+    hidden: @hidden,
+  }
+}
+
+internal spec fn names_same_case(a: DocketNumber, b: DocketNumber) -> Bool {
+  a.office == b.office
+    and a.year == b.year
+    and a.case_type == b.case_type
+    and a.true_sequence() == b.true_sequence()
+}
+
+// Says whether both name one case, whoever its judges are and whether or not either is sealed.
+pub fn DocketNumber.is_same_case(self, other: DocketNumber) -> Bool {
+  claim result == names_same_case(self, other)
+
+  @revealed() == other.revealed()
+    and @year == other.year
+    and @office == other.office
+    and @case_type == other.case_type
+}
+
+DocketNumber is Equal {
+  fn equals(self, other: DocketNumber) -> Bool { @is_same_case(other) }
+}
+
+// Like `is_same_case`, except that an office or a case type which either one leaves out matches
+// any. So 24-123 may be both 1:24-cv-123 and 2:24-cr-123, and someone has to decide which.
+pub fn DocketNumber.may_be_same_case(self, other: DocketNumber) -> Bool {
+  claim result
+    == (@year == other.year
+      and @true_sequence() == other.true_sequence()
+      and not (@office is some(ours) and other.office is some(theirs) and ours != theirs)
+      and not (@case_type is some(ours) and other.case_type is some(theirs) and ours != theirs))
+
+  @year == other.year
+    and @revealed() == other.revealed()
+    and (@office is none or other.office is none or @office == other.office)
+    and (@case_type is none or other.case_type is none or @case_type == other.case_type)
+}
