@@ -16,3 +16,20 @@ pub type PivotWindow = years.PivotWindow
 pub type FirstYear = years.FirstYear
 pub type TwoDigits = years.TwoDigits
 pub type Year = years.Year
+
+// Sorts in the order of `comes_before`. The numbers of one case end up side by side, in the order
+// that they had.
+pub fn sort(edit numbers: [DocketNumber]) {
+  claim is_permutation(numbers, old numbers)
+  claim numbers.sorted((a, b) => a.comes_before(b))
+  claim keeps_ties(numbers, old numbers, (a, b) => a.comes_before(b))
+  claim every last in 0..numbers.size {
+    every first in 0..last {
+      if numbers[first] == numbers[last] {
+        every between in first..last { numbers[between] == numbers[last] }
+      }
+    }
+  }
+
+  numbers.sort_with((a, b) => a.comes_before(b))
+}

@@ -100,3 +100,29 @@ pub fn DocketNumber.may_be_same_case(self, other: DocketNumber) -> Bool {
     and (@office is none or other.office is none or @office == other.office)
     and (@case_type is none or other.case_type is none or @case_type == other.case_type)
 }
+
+// Orders cases by office, year, case type and then sequence. A part that's left out comes first.
+pub fn DocketNumber.comes_before(self, other: DocketNumber) -> Bool {
+  claim result == is_earlier(self, other)
+
+  if @office != other.office { return (@office else -1) < (other.office else -1) }
+  if @year != other.year { return @year < other.year }
+  match (@case_type, other.case_type) {
+    (none, some(_)) => true
+    (some(_), none) => false
+    (some(ours), some(theirs)) if ours != theirs => ours < theirs
+    else => @revealed() < other.revealed()
+  }
+}
+
+internal spec fn is_earlier(a: DocketNumber, b: DocketNumber) -> Bool {
+  if a.office != b.office {
+    b.office is some(later) and (if a.office is some(office) { office < later })
+  } else if a.year != b.year {
+    a.year < b.year
+  } else if a.case_type != b.case_type {
+    b.case_type is some(later) and (if a.case_type is some(code) { code < later })
+  } else {
+    a.true_sequence() < b.true_sequence()
+  }
+}
