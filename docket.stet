@@ -7,6 +7,7 @@ must not panic
 must terminate
 
 import ./number
+import ./reading
 import ./years
 
 pub type DocketNumber = number.DocketNumber
@@ -16,6 +17,14 @@ pub type PivotWindow = years.PivotWindow
 pub type FirstYear = years.FirstYear
 pub type TwoDigits = years.TwoDigits
 pub type Year = years.Year
+
+pub type ParseError = reading.ParseError
+
+// Reads a docket number in any of the styles that README.md lists. The window resolves a two-digit
+// year, and a four-digit one is taken as it is.
+pub fn parse(text: Str, window: PivotWindow) -> DocketNumber fails ParseError {
+  reading.read_number(text.bytes.upper_ascii(), window)
+}
 
 // Sorts in the order of `comes_before`. The numbers of one case end up side by side, in the order
 // that they had.

@@ -1,0 +1,72 @@
+// Says what the pieces of a docket number mean.
+
+import ./layout
+import ./number { DocketNumber, Natural }
+import ./words
+import ./years { PivotWindow, Year }
+
+// A text is parsed before its case can be marked as sealed. So no error may hold any of the text,
+// or even a position in it, which would give away how long the sequence is.
+pub table ParseError     | message: Str {
+  missing_year           | "a docket number needs a year and then a sequence"
+  invalid_year           | "a docket number's year must have two digits, or four without a leading zero"
+  missing_sequence       | "a docket number needs a hyphen or a case type after its year, and then a sequence"
+  redacted               | "a redacted docket number can't be read"
+  trailing_text          | "only judges' initials may follow a docket number's sequence"
+  conflicting_case_types | "a docket number can't have two case types"
+  too_large              | "a docket number's office or sequence is too large"
+}
+
+ParseError is Shown {
+  fn text(self) -> Text { @message }
+}
+
+// The text has to be in capitals.
+pub fn read_number(text: [u8], window: PivotWindow) -> DocketNumber fails ParseError {
+  pieces = layout.cut(text)
+  if pieces.unread.first() == '*' { fail :redacted }
+
+  year = read_year(pieces.year, window)
+  if pieces.sequence.is_empty() { fail :missing_sequence }
+  if not pieces.unread.is_empty() { fail :trailing_text }
+
+  // Otherwise an amount such as 12.50 would pass for a docket number.
+  if not pieces.middle.any(c => c is '-' | 'A'..='Z') { fail :missing_sequence }
+
+  office: Natural? = if pieces.office.is_empty() { none } else { read_natural(pieces.office) }
+  sequence = read_natural(pieces.sequence)
+  case_type = read_case_type(pieces)
+  number.from_parts(office, year, case_type, sequence, words.split(pieces.suffix))
+}
+
+fn read_year(digits: [u8], window: PivotWindow) -> Year fails ParseError {
+  if digits.is_empty() { fail :missing_year }
+
+  value = digits.parse_digits(10) else fail :invalid_year
+  match digits.size {
+    2 => window.resolve(value)
+    4 => Year.of(value) else fail :invalid_year
+    else => fail :invalid_year
+  }
+}
+
+fn read_natural(digits: [u8]) -> Natural fails ParseError {
+  digits.parse_digits(10) else fail :too_large
+}
+
+// The case type may be given more than once, as in "Civil Action No. 1:24-cv-123".
+fn read_case_type(pieces: layout.Pieces) -> Text? fails ParseError {
+  var found: Text? = none
+  note_case_types(edit found, pieces.label)
+  note_case_types(edit found, pieces.lead)
+  note_case_types(edit found, pieces.middle)
+  found
+}
+
+fn note_case_types(edit found: Text?, piece: [u8]) fails ParseError {
+  for word in words.split(piece) {
+    code = words.case_type_for(word) else continue
+    if found is some(earlier) and earlier != code { fail :conflicting_case_types }
+    found = code
+  }
+}

@@ -1,0 +1,78 @@
+import ./docket { parse }
+
+const window = PivotWindow(1970)
+
+// Gives the office, year, case type, sequence and judges, with _ for one that's missing.
+fn parts(text: Str) -> Text {
+  parsed = parse(text, window)
+  office = if parsed.office is some(office) { "{office}" } else { "_" }
+  sequence = parsed.sequence() else panic("a number isn't sealed until it's marked")
+  "{office} {parsed.year} {parsed.case_type else "_"} {sequence} {parsed.judges.join(",")}".trim()
+}
+
+test "reads the federal district styles" {
+  expect parts("1:24-cv-00123") == "1 2024 CV 123"
+  expect parts("1:24-cv-00123-ABC-DEF") == "1 2024 CV 123 ABC,DEF"
+  expect parts("1:24-cv-00123 (ABC)(DEF)") == "1 2024 CV 123 ABC,DEF"
+  expect parts("0:98-cr-00007 (JRT/HB)") == "0 1998 CR 7 JRT,HB"
+  expect parts("1:2024cv00123") == "1 2024 CV 123"
+  expect parts("4:19cv123RH") == "4 2019 CV 123 RH"
+  expect parts("24 Civ. 1234 (JSR)") == "_ 2024 CV 1234 JSR"
+  expect parts("24 C 1234") == "_ 2024 C 1234"
+}
+
+test "reads numbers whose case type comes first, or that have none" {
+  expect parts("CV 24-1234-JAK (PLAx)") == "_ 2024 CV 1234 JAK,PLAX"
+  expect parts("3:CV-05-1234") == "3 2005 CV 1234"
+  expect parts("CR2024-001234") == "_ 2024 CR 1234"
+  expect parts("24-1234") == "_ 2024 _ 1234"
+  expect parts("24-10123-mg") == "_ 2024 _ 10123 MG"
+}
+
+test "skips labels and blanks" {
+  expect parts("No. 24-1234") == "_ 2024 _ 1234"
+  expect parts("Docket #24-1234") == "_ 2024 _ 1234"
+  expect parts("\tCase No.: 1:24-cv-123\r\n") == "1 2024 CV 123"
+  expect parts("Civil Action No. 24-1234") == "_ 2024 CV 1234"
+  expect parts("Civil Action No. 1:24-cv-123") == "1 2024 CV 123"
+}
+
+test "only a two-digit year depends on the window" {
+  expect parts("69-cv-1") == "_ 2069 CV 1" and parts("70-cv-1") == "_ 1970 CV 1"
+  expect parts("1950-cv-1") == "_ 1950 CV 1"
+  expect parse("24-cv-1", PivotWindow(1900)).year == 1924
+}
+
+test "judges, letter case and leading zeros don't matter" {
+  other = each("1:24-CV-123", "01:24-cv-000123", "1:2024Cv123-abc", "1:24-cv-123 (XYZ)")
+  expect parse(other, window) == parse("1:24-cv-123-ABC", window)
+  expect parts("24-{"0".repeat(100)}7") == "_ 2024 _ 7"
+}
+
+test "says why a text isn't a docket number" {
+  expect parse(each("", "  ", "cv", "1:", "1:cv", "(24-123)", "é24-1"), window) fails :missing_year
+  expect parse(each("4-cv-1", "124-cv-1", "0024-cv-1", "20240-cv-1"), window) fails :invalid_year
+  expect parse("{"9".repeat(30)}-cv-1", window) fails :invalid_year
+  expect parse(
+    each("24", "24-cv", "1:24-cv-", "1:24:123", "24/123"),
+    window,
+  ) fails :missing_sequence
+  expect parse(each("12.50", "24 123"), window) fails :missing_sequence
+  expect parse(
+    each("2024-01-07", "24-cr-123-2", "24-cv-1!", "24-cv-1é"),
+    window,
+  ) fails :trailing_text
+  expect parse(each("CR 24-cv-1", "24-cv-cr-1", "In re 24-1"), window) fails :conflicting_case_types
+  expect parse("1:24-cv-*****", window) fails :redacted
+}
+
+test "an office or a sequence may be as large as an Int" {
+  expect parts("9223372036854775807:24-9223372036854775807")
+    == "9223372036854775807 2024 _ 9223372036854775807"
+  expect parse(each("9223372036854775808:24-1", "24-9223372036854775808"), window) fails :too_large
+}
+
+test "no error repeats any of the number" {
+  problem = each(ParseError.all)
+  expect not "{problem}".chars.any(c => c.is_digit())
+}
