@@ -8,6 +8,7 @@ must terminate
 
 import ./number
 import ./reading
+import ./writing
 import ./years
 
 pub type DocketNumber = number.DocketNumber
@@ -19,12 +20,17 @@ pub type TwoDigits = years.TwoDigits
 pub type Year = years.Year
 
 pub type ParseError = reading.ParseError
+pub type Style = writing.Style
+pub type Form = writing.Form
 
 // Reads a docket number in any of the styles that README.md lists. The window resolves a two-digit
 // year, and a four-digit one is taken as it is.
 pub fn parse(text: Str, window: PivotWindow) -> DocketNumber fails ParseError {
   reading.read_number(text.bytes.upper_ascii(), window)
 }
+
+// Writes a number in a canonical style, or in redacted form if it's sealed.
+pub fn write(docket: DocketNumber, style: Style = Style {}) -> Text { writing.write(docket, style) }
 
 // Sorts in the order of `comes_before`. The numbers of one case end up side by side, in the order
 // that they had.
