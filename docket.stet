@@ -26,7 +26,7 @@ pub type Form = writing.Form
 // Reads a docket number in any of the styles that README.md lists. The window resolves a two-digit
 // year, and a four-digit one is taken as it is.
 pub fn parse(text: Str, window: PivotWindow) -> DocketNumber fails ParseError {
-  reading.read_number(text.bytes.upper_ascii(), window)
+  reading.read_number(reading.plain_capitals(text), window)
 }
 
 // Writes a number in a canonical style, or in redacted form if it's sealed.

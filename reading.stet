@@ -21,7 +21,21 @@ ParseError is Shown {
   fn text(self) -> Text { @message }
 }
 
-// The text has to be in capitals.
+// Puts a text in ASCII capitals. A number that's copied from a typeset filing often has other
+// dashes and spaces, which look the same as the plain ones.
+pub fn plain_capitals(text: Str) -> List<u8> {
+  if text.bytes.is_ascii() { text.bytes.upper_ascii() } else { text.char_list().map(plain_capital) }
+}
+
+fn plain_capital(c: Char) -> u8 {
+  match c {
+    '\u{0}'..='\u{7f}' => u8(Int(c)).upper_ascii()
+    '\u{2010}'..='\u{2015}' | '\u{2212}' => '-'
+    else => if c.is_space() { ' ' } else { '?' }  // No docket number has a question mark.
+  }
+}
+
+// The text has to come from `plain_capitals`.
 pub fn read_number(text: [u8], window: PivotWindow) -> DocketNumber fails ParseError {
   pieces = layout.cut(text)
   if pieces.unread.first() == '*' { fail :redacted }

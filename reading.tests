@@ -37,6 +37,11 @@ test "skips labels and blanks" {
   expect parts("Civil Action No. 1:24-cv-123") == "1 2024 CV 123"
 }
 
+test "reads the dashes and spaces of typeset text" {
+  expect parts("1:24\u{2013}cv\u{2011}00123\u{2014}abc") == "1 2024 CV 123 ABC"
+  expect parts("No.\u{a0}24\u{2009}Civ.\u{202f}123") == "_ 2024 CV 123"
+}
+
 test "only a two-digit year depends on the window" {
   expect parts("69-cv-1") == "_ 2069 CV 1" and parts("70-cv-1") == "_ 1970 CV 1"
   expect parts("1950-cv-1") == "_ 1950 CV 1"
