@@ -6,10 +6,12 @@
 //
 // If there's no office, there's no label either, and the lead is all that comes before the year.
 
-pub const digits = ascii_set("0123456789")
-pub const lead_characters = ascii_set("ABCDEFGHIJKLMNOPQRSTUVWXYZ \t\r\n-.:#")
-pub const middle_characters = ascii_set("ABCDEFGHIJKLMNOPQRSTUVWXYZ \t\r\n-.")
-pub const suffix_characters = ascii_set("ABCDEFGHIJKLMNOPQRSTUVWXYZ \t\r\n-.,/()")
+import ./grammar { Spelling }
+
+const digits = ascii_set("0123456789")
+const lead_characters = ascii_set("ABCDEFGHIJKLMNOPQRSTUVWXYZ \t\r\n-.:#")
+const middle_characters = ascii_set("ABCDEFGHIJKLMNOPQRSTUVWXYZ \t\r\n-.")
+const suffix_characters = ascii_set("ABCDEFGHIJKLMNOPQRSTUVWXYZ \t\r\n-.,/()")
 
 // Any piece may be empty. `unread` is whatever follows the last piece that fitted.
 pub data Pieces {
@@ -23,7 +25,27 @@ pub data Pieces {
   unread: [u8],
 }
 
+pub spec fn Pieces.spelling(self) -> Spelling {
+  Spelling {
+    label: @label,
+    office: @office,
+    lead: @lead,
+    year: @year,
+    middle: @middle,
+    sequence: @sequence,
+    suffix: @suffix,
+  }
+}
+
 pub fn cut(text: [u8]) -> Pieces {
+  claim result.spelling().text() + result.unread == text
+  claim grammar.is_digits(result.office)
+    and grammar.is_digits(result.year)
+    and grammar.is_digits(result.sequence)
+  claim if result.year.size > 0 and result.middle.size > 0 and result.sequence.size > 0 {
+    result.spelling().is_laid_out()
+  }
+
   (opening, after_opening) = take_run(text, lead_characters)
   (first, after_first) = take_run(after_opening, digits)
   if after_first.first() != ':' { return cut_after_year([], [], opening, first, after_first) }
@@ -44,4 +66,35 @@ fn cut_after_year(label: [u8], office: [u8], lead: [u8], year: [u8], rest: [u8])
 fn take_run(text: [u8], set: AsciiSet) -> ([u8], [u8]) {
   end = text.skip(0, set)
   (text[..end], text[end..])
+}
+
+// A text can be laid out in only one way, which `cut` finds.
+pub proof fn cut_finds(text: [u8], spelling: Spelling) {
+  require spelling.is_laid_out(), text == spelling.text()
+  claim cut(text).spelling() == spelling and cut(text).unread.size == 0
+
+  after_middle = spelling.sequence + spelling.suffix
+  after_year = spelling.middle + after_middle
+  after_lead = spelling.year + after_year
+  after_office = spelling.lead + after_lead
+  run_ends(spelling.suffix, [], suffix_characters)
+  run_ends(spelling.sequence, spelling.suffix, digits)
+  run_ends(spelling.middle, after_middle, middle_characters)
+  run_ends(spelling.year, after_year, digits)
+  run_ends(spelling.lead, after_lead, lead_characters)
+  if spelling.office.size > 0 {
+    run_ends(spelling.office, after_office, digits)
+    run_ends(spelling.label, spelling.office + after_office, lead_characters)
+    prove text == spelling.label + (spelling.office + after_office)
+  } else {
+    prove text == after_office
+  }
+}
+
+proof fn run_ends(run: [u8], rest: [u8], set: AsciiSet) {
+  require (every c in run { set.has(c) }), rest.size == 0 or not set.has(rest[0])
+  claim (run + rest).skip(0, set) == run.size
+  claim (run + rest)[..run.size] == run and (run + rest)[run.size..] == rest
+
+  skip_is(run + rest, 0, set, run.size)
 }
