@@ -1,6 +1,10 @@
 // What a docket number is, for the claims to refer to. None of this runs. It's kept apart from the
 // parser, so that one slip can't change both.
 
+import ./number { DocketNumber }
+import ./words { words_in }
+import ./years { PivotWindow }
+
 // One way to write a docket number, in capitals. layout.stet has a picture of the pieces.
 pub spec data Spelling {
   label: [u8],
@@ -47,4 +51,64 @@ pub spec fn Spelling.is_laid_out(self) -> Bool {
     and @middle.size > 0
     and @sequence.size > 0
     and (if @office.size == 0 { @label.size == 0 } else { @lead.size > 0 and @lead[0] == ':' })
+}
+
+// The case type that a word stands for, if it isn't a label.
+pub spec fn code_for(word: [u8]) -> [u8]? {
+  if word == "CASE" or word == "DOCKET" or word == "ACTION" or word == "NO" or word == "NUMBER" {
+    none
+  } else if word == "CIV" or word == "CIVIL" {
+    "CV".bytes
+  } else if word == "CRIM" or word == "CRIMINAL" {
+    "CR".bytes
+  } else {
+    word
+  }
+}
+
+// A word that stands for itself, as a stored case type does.
+pub spec fn is_code(text: [u8]) -> Bool { words.is_word(text) and code_for(text) == text }
+
+pub spec fn codes_for(names: [[u8]]) -> [[u8]] {
+  last = names.last() else return []
+  earlier = codes_for(names[..names.size - 1])
+  if code_for(last) is some(code) { earlier + [code] } else { earlier }
+}
+
+pub spec fn codes_in(piece: [u8]) -> [[u8]] { codes_for(words_in(piece)) }
+
+pub spec fn Spelling.codes(self) -> [[u8]] {
+  codes_in(@label) + codes_in(@lead) + codes_in(@middle)
+}
+
+pub spec fn all_agree(codes: [[u8]]) -> Bool {
+  every code in codes { code == codes[0] }
+}
+
+pub spec fn value(digits: [u8]) -> Int { value_of_digits(digits, 10) }
+
+pub spec fn Spelling.is_valid(self) -> Bool {
+  @is_laid_out()
+    and (@year.size == 2 or (@year.size == 4 and value(@year) >= 1000))
+    and (any c in @middle { c is '-' | 'A'..='Z' })
+    and value(@office) <= Int.max_value()
+    and value(@sequence) <= Int.max_value()
+    and all_agree(@codes())
+}
+
+pub spec fn means_year(digits: [u8], year: Int, window: PivotWindow) -> Bool {
+  if digits.size == 2 {
+    window.first_year <= year < window.first_year + 100 and year % 100 == value(digits)
+  } else {
+    year == value(digits)
+  }
+}
+
+pub spec fn Spelling.means(self, docket: DocketNumber, window: PivotWindow) -> Bool {
+  (if @office.size == 0 { docket.office is none } else { docket.office == value(@office) })
+    and means_year(@year, docket.year, window)
+    and docket.case_type == @codes().first()
+    and docket.true_sequence() == value(@sequence)
+    and docket.judges == words_in(@suffix)
+    and not docket.is_sealed
 }

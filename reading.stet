@@ -1,5 +1,6 @@
 // Says what the pieces of a docket number mean.
 
+import ./grammar { all_agree, codes_for, codes_in, is_digits, means_year, value }
 import ./layout
 import ./number { DocketNumber, Natural }
 import ./words
@@ -37,6 +38,11 @@ fn plain_capital(c: Char) -> u8 {
 
 // The text has to come from `plain_capitals`.
 pub fn read_number(text: [u8], window: PivotWindow) -> DocketNumber fails ParseError {
+  spec spelling = layout.cut(text).spelling()
+
+  claim succeeds == (spelling.is_valid() and spelling.text() == text)
+  claim if succeeds { spelling.means(result, window) }
+
   pieces = layout.cut(text)
   if pieces.unread.first() == '*' { fail :redacted }
 
@@ -54,22 +60,33 @@ pub fn read_number(text: [u8], window: PivotWindow) -> DocketNumber fails ParseE
 }
 
 fn read_year(digits: [u8], window: PivotWindow) -> Year fails ParseError {
+  proved require is_digits(digits)
+  claim succeeds == (digits.size == 2 or (digits.size == 4 and value(digits) >= 1000))
+  claim if succeeds { means_year(digits, result, window) }
+
   if digits.is_empty() { fail :missing_year }
 
-  value = digits.parse_digits(10) else fail :invalid_year
+  written = digits.parse_digits(10) else fail :invalid_year
   match digits.size {
-    2 => window.resolve(value)
-    4 => Year.of(value) else fail :invalid_year
+    2 => window.resolve(written)
+    4 => Year.of(written) else fail :invalid_year
     else => fail :invalid_year
   }
 }
 
 fn read_natural(digits: [u8]) -> Natural fails ParseError {
+  proved require is_digits(digits), digits.size > 0
+  claim succeeds == (value(digits) <= Int.max_value())
+  claim if succeeds { result == value(digits) }
+
   digits.parse_digits(10) else fail :too_large
 }
 
 // The case type may be given more than once, as in "Civil Action No. 1:24-cv-123".
 fn read_case_type(pieces: layout.Pieces) -> Text? fails ParseError {
+  claim succeeds == all_agree(pieces.spelling().codes())
+  claim if succeeds { result == pieces.spelling().codes().first() }
+
   var found: Text? = none
   note_case_types(edit found, pieces.label)
   note_case_types(edit found, pieces.lead)
@@ -78,7 +95,16 @@ fn read_case_type(pieces: layout.Pieces) -> Text? fails ParseError {
 }
 
 fn note_case_types(edit found: Text?, piece: [u8]) fails ParseError {
-  for word in words.split(piece) {
+  spec known = if old found is some(code) { [code.bytes] } else { [] }
+
+  claim succeeds == all_agree(known + codes_in(piece))
+  claim if succeeds { found == (known + codes_in(piece)).first() }
+
+  for at, word in words.split(piece) {
+    spec seen = known + codes_for(words.words_in(piece)[..at])
+
+    invariant all_agree(seen) and found == seen.first()
+
     code = words.case_type_for(word) else continue
     if found is some(earlier) and earlier != code { fail :conflicting_case_types }
     found = code
