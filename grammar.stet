@@ -20,6 +20,11 @@ pub spec fn Spelling.text(self) -> [u8] {
   @label + @office + @lead + @year + @middle + @sequence + @suffix
 }
 
+// The text is this spelling, in either letter case. Text that isn't ASCII is only tested.
+pub spec fn spells(text: [u8], spelling: Spelling) -> Bool {
+  text.map(c => c.upper_ascii()) == spelling.text() and every c in text { c < 128 }
+}
+
 pub spec fn is_digits(text: [u8]) -> Bool {
   every c in text { '0' <= c <= '9' }
 }
@@ -70,6 +75,10 @@ pub spec fn code_for(word: [u8]) -> [u8]? {
 pub spec fn is_code(text: [u8]) -> Bool { words.is_word(text) and code_for(text) == text }
 
 pub spec fn codes_for(names: [[u8]]) -> [[u8]] {
+  claim if every name in names { words.is_word(name) } {
+    every code in result { is_code(code) }
+  }
+
   last = names.last() else return []
   earlier = codes_for(names[..names.size - 1])
   if code_for(last) is some(code) { earlier + [code] } else { earlier }

@@ -3,6 +3,8 @@
 // Only this module can look inside the seal around a sequence, so keep it small. It gives a sealed
 // sequence to no other code, not even the package's own writer.
 
+import ./grammar { is_code }
+import ./words { is_word }
 import ./years { Year }
 
 sealed Hidden
@@ -19,6 +21,8 @@ pub type DocketNumber {
   pub readonly is_sealed: Bool,
   hidden: Hidden<Natural>,
 }
+  claim if @case_type is some(code) { is_code(code) }
+  claim every judge in @judges { is_word(judge) }
 
 internal fn from_parts(
   office: Natural?,
@@ -27,6 +31,9 @@ internal fn from_parts(
   sequence: Natural,
   take judges: List<Text>,
 ) -> DocketNumber {
+  proved require if case_type is some(code) { is_code(code) }
+  proved require every judge in judges { is_word(judge) }
+
   DocketNumber { office, year, case_type, judges, is_sealed: false, hidden: Hidden(sequence) }
 }
 

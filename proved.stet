@@ -1,10 +1,11 @@
 // The package's laws, each of which is about several calls. Callers can't import this file.
 
-import ./docket { parse }
-import ./grammar { Spelling, is_suffix }
+import ./docket { Style, parse, write }
+import ./grammar { Spelling, is_suffix, spells }
 import ./layout
 import ./number { DocketNumber }
 import ./reading
+import ./round_trip
 import ./years { PivotWindow }
 
 // Matching is consistent, so cases can be grouped by it. `==` is the same test.
@@ -26,11 +27,6 @@ pub proof fn sealing_changes_no_comparison(number: DocketNumber, other: DocketNu
   claim number.seal().may_be_same_case(other) == number.may_be_same_case(other)
   claim number.seal().comes_before(other) == number.comes_before(other)
   claim other.comes_before(number.seal()) == other.comes_before(number)
-}
-
-// The text is this spelling, in either letter case. Text that isn't ASCII is only tested.
-pub spec fn spells(text: [u8], spelling: Spelling) -> Bool {
-  text.map(c => c.upper_ascii()) == spelling.text() and every c in text { c < 128 }
 }
 
 // Every valid spelling is accepted, and gives the number that it means.
@@ -93,4 +89,18 @@ pub spec fn respelled(
 
 proof fn zeros_add_nothing(count: Size, digits: [u8]) {
   claim grammar.value(repeated_byte('0', count) + digits) == grammar.value(digits)
+}
+
+// An unsealed number reads back from every style, with every part as it was, judges included. If
+// the style shortens years, the reader has to use the same window.
+pub proof fn written_numbers_read_back(number: DocketNumber, style: Style, window: PivotWindow) {
+  require not number.is_sealed, style.short_years is none or style.short_years == window
+  claim parse(write(number, style), window) returns again
+    and again == number
+    and again.judges == number.judges
+    and not again.is_sealed
+
+  round_trip.writes_canonical(number, style)
+  round_trip.canonical_means_number(number, style, window)
+  reads_every_spelling(write(number, style), round_trip.canonical(number, style), window)
 }

@@ -51,7 +51,16 @@ fn middle(number: DocketNumber, form: Form) -> Text {
 }
 
 fn suffix(judges: [Text]) -> Text {
+  claim result == hyphenated(judges)
+
   var text = ""
-  for judge in judges { text.add("-{judge}") }
+  for at, judge in judges {
+    invariant text == hyphenated(judges[..at])
+
+    text.add("-{judge}")
+  }
+
   text
 }
+
+pub spec fn hyphenated(judges: [Text]) -> [u8] { judges.flat_map(judge => "-" + judge.bytes) }

@@ -1,4 +1,5 @@
 import ./docket { parse }
+import ./number { Natural }
 
 const window = PivotWindow(1970)
 
@@ -34,4 +35,26 @@ test "a sealed number shows neither its sequence nor how long that is" {
   expect redacted(text, Style { form: :compact, short_years: window }) == "1:24cv*****"
   expect redacted(text, Style { form: :type_first }) == "1:CV-2024-*****"
   expect parse(redacted(text, Style { form: each(Form.all) }), window) fails :redacted
+}
+
+type Code = cv | cr | mj | c
+
+test "what's written reads back" (
+  office: Natural?,
+  filed: Year,
+  code: Code?,
+  sequence: Natural,
+  judges: List<Code>,
+  style: Style,
+) {
+  original = number.from_parts(
+    office,
+    filed,
+    code.map(each => each.name.upper_ascii()),
+    sequence,
+    judges.map(each => each.name.upper_ascii()),
+  )
+
+  again = parse(write(original, style), style.short_years else window)
+  expect again == original and again.judges == original.judges and again.sequence() == sequence
 }
