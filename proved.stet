@@ -6,6 +6,7 @@ import ./layout
 import ./number { DocketNumber }
 import ./reading
 import ./round_trip
+import ./writing
 import ./years { PivotWindow }
 
 // Matching is consistent, so cases can be grouped by it. `==` is the same test.
@@ -103,4 +104,53 @@ pub proof fn written_numbers_read_back(number: DocketNumber, style: Style, windo
   round_trip.writes_canonical(number, style)
   round_trip.canonical_means_number(number, style, window)
   reads_every_spelling(write(number, style), round_trip.canonical(number, style), window)
+}
+
+// So the text of an unsealed number without its judges can be the key of a Map, or a column to join
+// spreadsheets on.
+pub proof fn one_case_has_one_text(a: DocketNumber, b: DocketNumber, style: Style) {
+  require not a.is_sealed and not b.is_sealed
+  claim (write(a.without_judges(), style) == write(b.without_judges(), style)) == (a == b)
+
+  window = style.short_years else PivotWindow { first_year: 2000 }
+  written_numbers_read_back(a.without_judges(), style, window)
+  written_numbers_read_back(b.without_judges(), style, window)
+}
+
+// What's written for a sealed number says nothing about its sequence, not even its length, since
+// any other sequence gives the same text. Nor does it say who the judges are.
+pub proof fn redaction_hides_the_sequence(a: DocketNumber, b: DocketNumber, style: Style) {
+  require a.is_sealed and b.is_sealed
+  require a.office == b.office and a.year == b.year and a.case_type == b.case_type
+  claim write(a, style) == write(b, style)
+}
+
+// It begins as the unsealed number does, with the office, the year and the case type.
+pub proof fn redaction_keeps_the_rest(number: DocketNumber, style: Style) {
+  require not number.is_sealed
+
+  spec plain = write(number, style)
+  spec redacted = write(number.seal(), style)
+  spec kept = redacted[..redacted.size - 5]
+  claim redacted == kept + "*****"
+  claim plain
+    == kept
+      + zero_padded(number.true_sequence(), style.min_digits)
+      + writing.hyphenated(number.judges)
+}
+
+// So it can't be mistaken for the number of some other case.
+pub proof fn redacted_numbers_are_refused(number: DocketNumber, style: Style, window: PivotWindow) {
+  require number.is_sealed
+  claim parse(write(number, style), window) fails _
+
+  text = write(number, style)
+  prove text.bytes.is_ascii() and text[text.size - 1] == '*'
+  capitals = reading.plain_capitals(text)
+  prove capitals[capitals.size - 1] == '*'
+  no_spelling_ends_in_a_mask(layout.cut(capitals).spelling())
+}
+
+proof fn no_spelling_ends_in_a_mask(spelling: Spelling) {
+  claim if spelling.is_laid_out() { spelling.text().last() != '*' }
 }
