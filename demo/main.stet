@@ -1,0 +1,54 @@
+// Lists the cases that some records mention, in order, however each record spells its number.
+import docket { DocketNumber, PivotWindow, Style }
+
+data Record { number: Text, is_sealed: Bool = false }
+
+const records: List<Record> = [
+  Record { number: "Case 1:24-cv-00123-ABC" },
+  Record { number: "1:2024CV123 (XYZ)" },
+  Record { number: "1:98-cr-7" },
+  Record { number: "2:23-mj-04567-DEF", is_sealed: true },
+  Record { number: "2:MJ-2023-4567" },
+  Record { number: "No. 24-1234" },
+  Record { number: "1:224-cv-9", is_sealed: true },
+]
+
+fn case_list(mentions: [Record], window: PivotWindow) -> List<Text> {
+  var numbers = List<DocketNumber>(), lines = List<Text>()
+  for index, record in mentions {
+    number = docket.parse(record.number, window) catch problem {
+      // Name the record and not its text, which may be the number of a sealed case.
+      lines.push("record {index + 1}: {problem}")
+      continue
+    }
+
+    numbers.push(if record.is_sealed { number.seal() } else { take number })
+  }
+
+  docket.sort(edit numbers)
+  var start = 0
+  for index, number in numbers {
+    if numbers.get(index + 1) is some(next) and next == number { continue }
+
+    // A mark covers only the value that it's on, so one sealed mention has to seal the case.
+    group = numbers[start..index + 1]
+    shown = if group.any(each => each.is_sealed) { number.seal() } else { number.without_judges() }
+    text = docket.write(shown, Style { short_years: window })
+    lines.push("{text.pad_end(16)}{group.size.with_noun("record", "records")}")
+    start = index + 1
+  }
+
+  lines
+}
+
+expect case_list(records, PivotWindow(1970)) == [
+  "record 7: a docket number's year must have two digits, or four without a leading zero",
+  "24-01234        1 record",
+  "1:98-cr-00007   1 record",
+  "1:24-cv-00123   2 records",
+  "2:23-mj-*****   2 records",
+]
+
+fn main() {
+  for line in case_list(records, PivotWindow(1970)) { Console.print(line) }
+}
