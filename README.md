@@ -1,3 +1,65 @@
 # docket
 
-A Stet package that parses, compares and writes court docket numbers, and redacts those of sealed cases.
+A Stet package that parses, compares, sorts and writes court docket numbers. The numbers of sealed cases compare as usual, but are only ever written in redacted form.
+
+Add it to your project with `stet add PATH/TO/THIS/FOLDER courts/docket`, and then:
+
+```stet
+import courts/docket { PivotWindow, Style }
+
+fn main() {
+  window = PivotWindow(1970)  // Two-digit years mean 1970 to 2069.
+  filing = docket.parse("1:24-cv-00123-ABC", window)
+  calendar = docket.parse("Case No. 1:2024CV123 (XYZ)", window).seal()
+
+  Console.print("{filing == calendar}")                             // true
+  Console.print(docket.write(calendar))                             // 1:2024-cv-*****
+
+  other = docket.parse("98 Crim. 45 (JSR)", window)
+  Console.print(docket.write(other))                                // 1998-cr-00045-JSR
+  Console.print(docket.write(other, Style { short_years: window })) // 98-cr-00045-JSR
+}
+```
+
+**Sealing marks one value, and not the case.** Above, `filing` would still be written in full. So seal every number that equals a sealed one, as demo/main.stet does while it merges some records into a sorted list of cases.
+
+| Call | What it does |
+|-|-|
+| `docket.parse(text, window)` | Returns a `DocketNumber`, or fails with a `ParseError`, which repeats none of the text. |
+| `docket.write(number, style)` | Returns its text. A sealed number has `*****` for its sequence, and no judges. |
+| `docket.sort(edit numbers)` | Sorts by office, year, case type and sequence. A missing part comes first, and ties keep their order. |
+| `a == b`, `a.is_same_case(b)` | Says whether the office, year, case type and sequence all match. |
+| `a.may_be_same_case(b)` | The same, except that a missing office or case type matches any. |
+| `a.comes_before(b)` | The order that `sort` uses. |
+| `number.seal()` | Returns the number, marked as sealed. There's no way back. |
+| `number.without_judges()` | Returns it without judges, so that an unsealed case has just one text in each style. |
+| `number.sequence()` | Returns the sequence, or none if it's sealed. |
+| `.office`, `.year`, `.case_type`, `.judges`, `.is_sealed` | The other parts. Letters are in capitals. |
+| `PivotWindow(first_year)` | The hundred years that two digits can mean. Check a year from outside with `FirstYear.of(n)`. |
+
+A `DocketNumber` can't be put in a string, a log or JSON, or be a Map's key. Use `write`, and match lists by sorting them.
+
+## Styles
+It reads an optional office and colon, a year of two or four digits, a sequence and then any judges' initials. An optional case type goes before or after the year.
+
+    1:24-cv-00123-ABC-DEF    1:2024cv00123    24 Civ. 123 (ABC)(DEF)
+    CV 24-123-ABC (DEFx)     3:CV-05-1234     No. 24-1234
+
+A `Style` has three settings for writing:
+
+| Setting | Default | Others |
+|-|-|-|
+| `form` | `:hyphenated`, as in `1:2024-cv-00123` | `:compact`, as in `1:2024cv00123`, and `:type_first`, as in `1:CV-2024-00123` |
+| `short_years` | none, for four digits | A window. Years in it get two digits, and others keep four. |
+| `min_digits` | 5 | How many digits the sequence is padded to, up to 255. |
+
+## What's proved
+Most of these are in proved.stet, and grammar.stet defines a valid number.
+- **Parsing.** An ASCII text is accepted exactly when it's a valid number, and gives the parts that it spells. Changing its judges or letter case, or adding zeros before its office or sequence, gives an equal number.
+- **Years.** A two-digit year becomes the one year in your window that ends in those digits.
+- **Comparing.** Numbers are equal exactly when their office, year, case type and sequence are. Sealing one changes no comparison.
+- **Sorting.** The result is in order, has the same numbers, and keeps each case's numbers together and in the order that they had.
+- **Writing.** An unsealed number reads back from every style with all its parts, judges included. If the style shortens years, that's with the same window.
+- **Redaction.** A sealed number is written the same whatever its sequence and judges are. It keeps its office, year and case type, `parse` refuses it, and its `sequence()` is none.
+
+The types ensure that an error holds nothing of its input. Only tested are text that isn't ASCII, such as a number with en dashes, and which error a bad text gets.
