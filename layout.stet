@@ -95,6 +95,4 @@ proof fn run_ends(run: [u8], rest: [u8], set: AsciiSet) {
   require (every c in run { set.has(c) }), rest.size == 0 or not set.has(rest[0])
   claim (run + rest).skip(0, set) == run.size
   claim (run + rest)[..run.size] == run and (run + rest)[run.size..] == rest
-
-  skip_is(run + rest, 0, set, run.size)
 }

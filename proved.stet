@@ -38,13 +38,10 @@ pub proof fn reads_every_spelling(text: Str, spelling: Spelling, window: PivotWi
   layout.cut_finds(reading.plain_capitals(text), spelling)
 }
 
-// Nothing else is.
+// No other ASCII text is accepted.
 pub proof fn reads_only_spellings(text: Str, window: PivotWindow) {
   require text.bytes.is_ascii(), parse(text, window) returns _
   claim any spelling: Spelling { spelling.is_valid() and spells(text, spelling) }
-
-  found = layout.cut(reading.plain_capitals(text)).spelling()
-  prove found.is_valid() and spells(text, found)
 }
 
 // `b` is `a` in any letter case, with any judges in place of its own, and with any number of zeros
@@ -106,7 +103,7 @@ pub proof fn written_numbers_read_back(number: DocketNumber, style: Style, windo
   reads_every_spelling(write(number, style), round_trip.canonical(number, style), window)
 }
 
-// So the text of an unsealed number without its judges can be the key of a Map, or a column to join
+// The text of an unsealed number without its judges can be the key of a Map, or a column to join
 // spreadsheets on.
 pub proof fn one_case_has_one_text(a: DocketNumber, b: DocketNumber, style: Style) {
   require not a.is_sealed and not b.is_sealed
@@ -125,7 +122,7 @@ pub proof fn redaction_hides_the_sequence(a: DocketNumber, b: DocketNumber, styl
   claim write(a, style) == write(b, style)
 }
 
-// It begins as the unsealed number does, with the office, the year and the case type.
+// A redacted form begins as the unsealed number does, with the office, the year and the case type.
 pub proof fn redaction_keeps_the_rest(number: DocketNumber, style: Style) {
   require not number.is_sealed
 
@@ -139,18 +136,12 @@ pub proof fn redaction_keeps_the_rest(number: DocketNumber, style: Style) {
       + writing.hyphenated(number.judges)
 }
 
-// So it can't be mistaken for the number of some other case.
+// A redacted form can't be mistaken for the number of some other case.
 pub proof fn redacted_numbers_are_refused(number: DocketNumber, style: Style, window: PivotWindow) {
   require number.is_sealed
   claim parse(write(number, style), window) fails _
 
-  text = write(number, style)
-  prove text.bytes.is_ascii() and text[text.size - 1] == '*'
-  capitals = reading.plain_capitals(text)
+  // The text ends in a star, and no spelling does.
+  capitals = reading.plain_capitals(write(number, style))
   prove capitals[capitals.size - 1] == '*'
-  no_spelling_ends_in_a_mask(layout.cut(capitals).spelling())
-}
-
-proof fn no_spelling_ends_in_a_mask(spelling: Spelling) {
-  claim if spelling.is_laid_out() { spelling.text().last() != '*' }
 }

@@ -102,6 +102,4 @@ proof fn word_is_found(word: [u8], rest: [u8]) {
   claim words_in(word + rest) == [word] + words_in(rest)
   claim words_in("-" + word + rest) == [word] + words_in(rest)
   claim words_in(":" + word + rest) == [word] + words_in(rest)
-
-  skip_is(word + rest, 0, letters, word.size)
 }

@@ -23,7 +23,6 @@ pub fn split(text: [u8]) -> List<Text> {
   var found = List<Text>(), rest = text
   while not rest.is_empty() {
     invariant found + words_in(rest) == words_in(text)
-    invariant found.size + rest.size <= text.size
     decreases rest.size
 
     word = rest.span(letters)

@@ -19,7 +19,7 @@ pub data Style {
 }
 
 // It has the same length for every sequence and style.
-pub const mask = "*****"
+const mask = "*****"
 
 pub fn write(number: DocketNumber, style: Style) -> Text {
   office = if number.office is some(office) { "{office}" } else { "" }
@@ -54,12 +54,7 @@ fn suffix(judges: [Text]) -> Text {
   claim result == hyphenated(judges)
 
   var text = ""
-  for at, judge in judges {
-    invariant text == hyphenated(judges[..at])
-
-    text.add("-{judge}")
-  }
-
+  for judge in judges { text.add("-{judge}") }
   text
 }
 
