@@ -29,6 +29,45 @@ test "reads numbers whose case type comes first, or that have none" {
   expect parts("24-10123-mg") == "_ 2024 _ 10123 MG"
 }
 
+test "a civil and a criminal case differ when their types follow the sequence" {
+  civil = parse("24-20123-CIV-ABC", window)
+  criminal = parse("24-20123-CR-ABC", window)
+  expect civil != criminal and not civil.may_be_same_case(criminal)
+  expect criminal.comes_before(civil)
+  expect civil == parse("24-cv-20123", window)
+  expect docket.write(civil) == "2024-cv-20123-ABC"
+  expect docket.write(criminal) == "2024-cr-20123-ABC"
+}
+
+test "a case type after the sequence may have any letter case and punctuation" {
+  form = each("-@", "@", " @", " (@.)", ", @/", "\u{2013}@\u{a0}")
+  expect parts("24-1234{form.replace("@", each("CV", "cv", "Civ", "CIVIL"))}") == "_ 2024 CV 1234"
+  expect parts("24-1234{form.replace("@", each("CR", "cr", "Crim", "CRIMINAL"))}")
+    == "_ 2024 CR 1234"
+}
+
+test "a case type after the sequence counts like any other" {
+  appeal = parse("No. 24-1234-cv(L)", window)
+  expect docket.write(appeal) == "2024-cv-01234-L"
+  expect docket.write(appeal.seal()) == "2024-cv-*****"
+  expect appeal != parse("24-1234", window) and appeal.may_be_same_case(parse("24-1234", window))
+  expect docket.write(parse("24-1234 (Crim.)", window)) == "2024-cr-01234"
+}
+
+test "once a number has a case type, every word after its sequence is a judge" {
+  expect parts("1:24-cv-123-CR") == "1 2024 CV 123 CR"
+  expect parse("1:24-cv-123-CR", window) == parse("1:24-cv-123", window)
+  expect docket.write(parse("Civil Action No. 24-123 (CR)", window)) == "2024-cv-00123-CR"
+  expect parts("24-mj-123-CIVIL") == "_ 2024 MJ 123 CIVIL"
+  expect parts("24-1234-cr-CV") == "_ 2024 CR 1234 CV"
+}
+
+test "any other word after the sequence is a judge" {
+  bare = parse(each("24-1234-ABC-CV", "24-1234-CVX", "24-1234-mg", "24-1234 No. CV"), window)
+  expect bare.case_type is none and bare == parse("24-1234", window)
+  expect docket.write(parse("24-1234-ABC-CV", window)) == "2024-01234-ABC-CV"
+}
+
 test "skips labels and blanks" {
   expect parts("No. 24-1234") == "_ 2024 _ 1234"
   expect parts("Docket #24-1234") == "_ 2024 _ 1234"

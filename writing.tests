@@ -20,6 +20,16 @@ test "writes only the parts that a number has" {
   expect rewritten("24cr1234567", Style { form: :type_first }) == "CR-2024-1234567"
 }
 
+test "a judge whose initials spell a case type reads back as a judge" {
+  text = "24-1234-cr-CV"
+  expect rewritten(text, Style {}) == "2024-cr-01234-CV"
+  expect rewritten(text, Style { form: :compact }) == "2024cr01234-CV"
+  expect rewritten(text, Style { form: :type_first }) == "CR-2024-01234-CV"
+
+  again = parse(rewritten(text, Style { form: each(Form.all) }), window)
+  expect again.case_type == "CR" and again.judges == ["CV"]
+}
+
 test "a year outside the window keeps its four digits" {
   style = Style { short_years: window }
   expect rewritten("1969-cv-1", style) == "1969-cv-00001"
