@@ -79,6 +79,10 @@ pub spec fn codes_for(names: [[u8]]) -> [[u8]] {
     every code in result { is_code(code) }
   }
 
+  claim every name in names {
+    if code_for(name) is some(code) { result.has(code) }
+  }
+
   last = names.last() else return []
   earlier = codes_for(names[..names.size - 1])
   if code_for(last) is some(code) { earlier + [code] } else { earlier }
@@ -86,8 +90,29 @@ pub spec fn codes_for(names: [[u8]]) -> [[u8]] {
 
 pub spec fn codes_in(piece: [u8]) -> [[u8]] { codes_for(words_in(piece)) }
 
+// The case types that are named before the sequence.
 pub spec fn Spelling.codes(self) -> [[u8]] {
   codes_in(@label) + codes_in(@lead) + codes_in(@middle)
+}
+
+// The case type that a word stands for straight after the sequence, if it isn't a judge.
+pub spec fn trailing_code_for(word: [u8]) -> [u8]? {
+  if code_for(word) == "CV".bytes or code_for(word) == "CR".bytes { code_for(word) } else { none }
+}
+
+// The case type that's named after the sequence. It only counts if none is named before.
+pub spec fn Spelling.trailing_code(self) -> [u8]? {
+  if @codes().size == 0 and words_in(@suffix).first() is some(word) {
+    trailing_code_for(word)
+  } else {
+    none
+  }
+}
+
+pub spec fn Spelling.case_type(self) -> [u8]? { @codes().first() else @trailing_code() }
+
+pub spec fn Spelling.judges(self) -> [[u8]] {
+  if @trailing_code() is none { words_in(@suffix) } else { words_in(@suffix)[1..] }
 }
 
 pub spec fn all_agree(codes: [[u8]]) -> Bool {
@@ -116,8 +141,8 @@ pub spec fn means_year(digits: [u8], year: Int, window: PivotWindow) -> Bool {
 pub spec fn Spelling.means(self, docket: DocketNumber, window: PivotWindow) -> Bool {
   (if @office.size == 0 { docket.office is none } else { docket.office == value(@office) })
     and means_year(@year, docket.year, window)
-    and docket.case_type == @codes().first()
+    and docket.case_type == @case_type()
     and docket.true_sequence() == value(@sequence)
-    and docket.judges == words_in(@suffix)
+    and docket.judges == @judges()
     and not docket.is_sealed
 }

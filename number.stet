@@ -3,7 +3,7 @@
 // Only this module can look inside the seal around a sequence, so keep it small. It gives a sealed
 // sequence to no other code, not even the package's own writer.
 
-import ./grammar { is_code }
+import ./grammar { is_code, trailing_code_for }
 import ./words { is_word }
 import ./years { Year }
 
@@ -23,6 +23,10 @@ pub type DocketNumber {
 }
   claim if @case_type is some(code) { is_code(code) }
   claim every judge in @judges { is_word(judge) }
+  // A case type never passes for a judge, where comparing would ignore it.
+  claim if @case_type is none and @judges.first() is some(judge) {
+    trailing_code_for(judge) is none
+  }
 
 internal fn from_parts(
   office: Natural?,
@@ -33,6 +37,9 @@ internal fn from_parts(
 ) -> DocketNumber {
   proved require if case_type is some(code) { is_code(code) }
   proved require every judge in judges { is_word(judge) }
+  proved require if case_type is none and judges.first() is some(judge) {
+    trailing_code_for(judge) is none
+  }
 
   DocketNumber { office, year, case_type, judges, is_sealed: false, hidden: Hidden(sequence) }
 }

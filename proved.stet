@@ -6,6 +6,7 @@ import ./layout
 import ./number { DocketNumber }
 import ./reading
 import ./round_trip
+import ./words { words_in }
 import ./writing
 import ./years { PivotWindow }
 
@@ -44,8 +45,40 @@ pub proof fn reads_only_spellings(text: Str, window: PivotWindow) {
   claim any spelling: Spelling { spelling.is_valid() and spells(text, spelling) }
 }
 
+// A filing in a civil case is never matched with a criminal one, even loosely.
+pub proof fn civil_never_matches_criminal(
+  a: Str,
+  b: Str,
+  civil: Spelling,
+  criminal: Spelling,
+  a_window: PivotWindow,
+  b_window: PivotWindow,
+) {
+  require civil.is_valid(),
+    spells(a, civil),
+    is_called(civil, ["CV".bytes, "CIV".bytes, "CIVIL".bytes])
+  require criminal.is_valid(), spells(b, criminal)
+  require is_called(criminal, ["CR".bytes, "CRIM".bytes, "CRIMINAL".bytes])
+  claim parse(a, a_window) != parse(b, b_window)
+  claim not parse(a, a_window).may_be_same_case(parse(b, b_window))
+
+  reads_every_spelling(a, civil, a_window)
+  reads_every_spelling(b, criminal, b_window)
+}
+
+// One of the names comes before the sequence, or else is the first word after it on a number that
+// has no case type so far.
+pub spec fn is_called(spelling: Spelling, names: [[u8]]) -> Bool {
+  any name in names {
+    words_in(spelling.label).has(name)
+      or words_in(spelling.lead).has(name)
+      or words_in(spelling.middle).has(name)
+      or (spelling.codes().size == 0 and words_in(spelling.suffix).first() == name)
+  }
+}
+
 // `b` is `a` in any letter case, with any judges in place of its own, and with any number of zeros
-// before its office and its sequence.
+// before its office and its sequence. A case type after the sequence isn't a judge, so it stays.
 pub proof fn judges_case_and_zeros_are_ignored(
   a: Str,
   b: Str,
@@ -57,6 +90,7 @@ pub proof fn judges_case_and_zeros_are_ignored(
 ) {
   require spelling.is_valid(), spells(a, spelling), is_suffix(suffix)
   require spells(b, respelled(spelling, office_zeros, sequence_zeros, suffix))
+  require Spelling { ..spelling, suffix }.trailing_code() == spelling.trailing_code()
   claim parse(a, window) == parse(b, window)
 
   zeros_add_nothing(office_zeros, spelling.office)

@@ -57,6 +57,9 @@ test "what's written reads back" (
   judges: List<Code>,
   style: Style,
 ) {
+  // No number has such a judge, since `parse` takes that word for its case type.
+  if code is none and judges.first() is some(:cv | :cr) { return }
+
   original = number.from_parts(
     office,
     filed,
