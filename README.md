@@ -40,10 +40,13 @@ fn main() {
 A `DocketNumber` can't be put in a string, a log or JSON, or be a Map's key. Use `write`, and match lists by sorting them.
 
 ## Styles
-It reads an optional office and colon, a year of two or four digits, a sequence and then any judges' initials. An optional case type goes before or after the year.
+It reads an optional office and colon, a year of two or four digits, a sequence and then any judges' initials. An optional case type goes before or after the year, or straight after the sequence.
 
     1:24-cv-00123-ABC-DEF    1:2024cv00123    24 Civ. 123 (ABC)(DEF)
     CV 24-123-ABC (DEFx)     3:CV-05-1234     No. 24-1234
+    24-20123-CIV-ABC         24-1234-cv(L)    24-1234 (Crim.)
+
+**A case type after the sequence.** If a number names no case type before its sequence, and the first word after the sequence is CV, CIV, CIVIL, CR, CRIM or CRIMINAL, then that word is its case type and isn't a judge. Letter case and the punctuation around the word make no difference. Every other word after the sequence is a judge, so `24-1234-mj` equals `24-1234`, and `1:24-cv-123-CR` is a civil case with the judge CR. The rule has a limit: a judge CR, named first on a number with no case type, is read as a case type, and so is a judge CV.
 
 A `Style` has three settings for writing:
 
@@ -55,9 +58,9 @@ A `Style` has three settings for writing:
 
 ## What's proved
 Most of these are in proved.stet, and grammar.stet defines a valid number.
-- **Parsing.** An ASCII text is accepted exactly when it's a valid number, and gives the parts that it spells. Changing its judges or letter case, or adding zeros before its office or sequence, gives an equal number.
+- **Parsing.** An ASCII text is accepted exactly when it's a valid number, and gives the parts that it spells. Changing its judges or letter case, or adding zeros before its office or sequence, gives an equal number. A case type after the sequence doesn't count as a judge.
 - **Years.** A two-digit year becomes the one year in your window that ends in those digits.
-- **Comparing.** Numbers are equal exactly when their office, year, case type and sequence are. Sealing one changes no comparison.
+- **Comparing.** Numbers are equal exactly when their office, year, case type and sequence are. Sealing one changes no comparison. A civil number never equals a criminal one, nor may they be the same case, whether the case type comes before the sequence or straight after it.
 - **Sorting.** The result is in order, has the same numbers, and keeps each case's numbers together and in the order that they had.
 - **Writing.** An unsealed number reads back from every style with all its parts, judges included. If the style shortens years, that's with the same window.
 - **Redaction.** A sealed number is written the same whatever its sequence and judges are. It keeps its office, year and case type, `parse` refuses it, and its `sequence()` is none.

@@ -55,8 +55,8 @@ pub fn read_number(text: [u8], window: PivotWindow) -> DocketNumber fails ParseE
 
   office: Natural? = if pieces.office.is_empty() { none } else { read_natural(pieces.office) }
   sequence = read_natural(pieces.sequence)
-  case_type = read_case_type(pieces)
-  number.from_parts(office, year, case_type, sequence, words.split(pieces.suffix))
+  (case_type, judges) = read_case_type_and_judges(pieces)
+  number.from_parts(office, year, case_type, sequence, judges)
 }
 
 fn read_year(digits: [u8], window: PivotWindow) -> Year fails ParseError {
@@ -80,6 +80,26 @@ fn read_natural(digits: [u8]) -> Natural fails ParseError {
   claim if succeeds { result == value(digits) }
 
   digits.parse_digits(10) else fail :too_large
+}
+
+// If no case type comes before the sequence, the first word after it may be one.
+fn read_case_type_and_judges(pieces: layout.Pieces) -> (Text?, List<Text>) fails ParseError {
+  spec spelling = pieces.spelling()
+
+  claim succeeds == all_agree(spelling.codes())
+  claim if succeeds {
+    result.0 == spelling.case_type() and result.1 == spelling.judges()
+  }
+
+  var case_type = read_case_type(pieces), judges = words.split(pieces.suffix)
+  if case_type is none
+      and judges.first() is some(word)
+      and words.trailing_case_type_for(word) is some(code) {
+    case_type = code
+    judges.remove(0)
+  }
+
+  (case_type, judges)
 }
 
 // The case type may be given more than once, as in "Civil Action No. 1:24-cv-123".

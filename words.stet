@@ -42,3 +42,13 @@ pub fn case_type_for(word: Str) -> Str? {
     else => word
   }
 }
+
+// The case type that a word stands for straight after the sequence, or none if it's a judge. Any
+// word there could be a judge's initials, so only these few count.
+pub fn trailing_case_type_for(word: Str) -> Str? {
+  match word {
+    "CV" | "CIV" | "CIVIL" => "CV"
+    "CR" | "CRIM" | "CRIMINAL" => "CR"
+    else => none
+  }
+}
