@@ -85,6 +85,22 @@ test "only a two-digit year depends on the window" {
   expect parts("69-cv-1") == "_ 2069 CV 1" and parts("70-cv-1") == "_ 1970 CV 1"
   expect parts("1950-cv-1") == "_ 1950 CV 1"
   expect parse("24-cv-1", PivotWindow(1900)).year == 1924
+  expect parse("00-cv-1", PivotWindow(1900)).year == 1900
+  expect parse("99-cv-1", PivotWindow(2100)).year == 2199
+}
+
+test "a sequence that comes first isn't taken for a year" {
+  expect parse(
+    each("5678-24", "1234-24S", "L-1234-24", "5678\u{2013}24"),
+    window,
+  ) fails :invalid_year
+}
+
+test "a four-digit year is from 1900 to 2199" {
+  expect parse(each("1899-cv-1", "2200-cv-1"), window) fails :invalid_year
+  expect docket.write(parse("1900-cv-1", window)) == "1900-cv-00001"
+  expect docket.write(parse("2199-cv-1", window)) == "2199-cv-00001"
+  expect docket.write(parse("CJ-2024-12", window)) == "2024-cj-00012"
 }
 
 test "judges, letter case and leading zeros don't matter" {

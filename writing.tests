@@ -47,6 +47,10 @@ test "a sealed number shows neither its sequence nor how long that is" {
   expect parse(redacted(text, Style { form: each(Form.all) }), window) fails :redacted
 }
 
+test "a first part that can pass for a year is read as one, and isn't masked" {
+  expect redacted(each("2024-24", "24-24"), Style {}) == "2024-*****"
+}
+
 type Code = cv | cr | mj | c
 
 test "what's written reads back" (

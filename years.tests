@@ -10,7 +10,7 @@ test "a window turns over at its first year" {
 
 test "a window can be one century, or at either end of the years" {
   expect PivotWindow(2000).resolve(99) == 2099
-  expect PivotWindow(1000).resolve(0) == 1000
-  expect PivotWindow(9900).resolve(99) == 9999
-  expect FirstYear.of(999) is none and FirstYear.of(9901) is none
+  expect PivotWindow(1900).resolve(0) == 1900
+  expect PivotWindow(2100).resolve(99) == 2199
+  expect FirstYear.of(1899) is none and FirstYear.of(2101) is none
 }
