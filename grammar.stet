@@ -121,9 +121,13 @@ pub spec fn all_agree(codes: [[u8]]) -> Bool {
 
 pub spec fn value(digits: [u8]) -> Int { value_of_digits(digits, 10) }
 
+pub spec fn is_year(digits: [u8]) -> Bool {
+  digits.size == 2 or (digits.size == 4 and 1900 <= value(digits) <= 2199)
+}
+
 pub spec fn Spelling.is_valid(self) -> Bool {
   @is_laid_out()
-    and (@year.size == 2 or (@year.size == 4 and value(@year) >= 1000))
+    and is_year(@year)
     and (any c in @middle { c is '-' | 'A'..='Z' })
     and value(@office) <= Int.max_value()
     and value(@sequence) <= Int.max_value()

@@ -156,6 +156,15 @@ pub proof fn redaction_hides_the_sequence(a: DocketNumber, b: DocketNumber, styl
   claim write(a, style) == write(b, style)
 }
 
+// Some courts write the sequence where the year belongs, and a redacted form would show it there.
+// Whatever surrounds that part, the text is refused unless it can pass for a year.
+pub proof fn a_leading_sequence_is_refused(text: Str, spelling: Spelling, window: PivotWindow) {
+  require spelling.is_laid_out(), spells(text, spelling), not grammar.is_year(spelling.year)
+  claim parse(text, window) fails _
+
+  layout.cut_finds(reading.plain_capitals(text), spelling)
+}
+
 // A redacted form begins as the unsealed number does, with the office, the year and the case type.
 pub proof fn redaction_keeps_the_rest(number: DocketNumber, style: Style) {
   require not number.is_sealed

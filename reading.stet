@@ -1,6 +1,6 @@
 // Says what the pieces of a docket number mean.
 
-import ./grammar { all_agree, codes_for, codes_in, is_digits, means_year, value }
+import ./grammar { all_agree, codes_for, codes_in, is_digits, is_year, means_year, value }
 import ./layout
 import ./number { DocketNumber, Natural }
 import ./words
@@ -61,7 +61,7 @@ pub fn read_number(text: [u8], window: PivotWindow) -> DocketNumber fails ParseE
 
 fn read_year(digits: [u8], window: PivotWindow) -> Year fails ParseError {
   proved require is_digits(digits)
-  claim succeeds == (digits.size == 2 or (digits.size == 4 and value(digits) >= 1000))
+  claim succeeds == is_year(digits)
   claim if succeeds { means_year(digits, result, window) }
 
   if digits.is_empty() { fail :missing_year }
