@@ -5,23 +5,22 @@
 - **What is "the court" that a redacted form keeps?** The office prefix is the only part of a number that names a court, so that's what is kept. The case type stays too, and the judges are left out. Numbers from two different court systems can't be told apart.
 - **Is `24-cv-123` the same case as `1:24-cv-123`?** Not here, since it would then also be the same as `2:24-cv-123`, which is another case. The same goes for a missing case type. `may_be_same_case` is the looser test.
 - **Does a canonical style include the judges?** It does, so that a number reads back whole. Two equal numbers have the same text only after `without_judges()`.
-- **Is any court's sequence written before its year?** The spec names no styles, and here the year always comes first. The Tax Court's `1234-24` would be misread as case 24 of the year 1234, and its redacted form would show 1234. Don't give the package such numbers. Those with a slash, such as `1234/2024`, are refused.
 - **May sealed numbers be compared with any number?** The spec says that they compare as usual. So a program can find a sealed sequence by trying guesses, and a sorted list shows which two numbers it lies between.
 
 ## Rules that must always hold
-1. A sealed case's sequence never shows up in anything that the package writes, errors included.
+1. A sealed case's sequence never shows up in anything that the package writes, errors included. A number with its sequence first is refused, unless that part can pass for a year.
 2. Sealing a number doesn't change what it matches, or where it sorts.
 3. Judge suffixes, letter case and leading zeros never make one case look like two. A word that README.md's rule reads as a case type isn't a judge.
 4. Two different cases are never taken for one. A civil number never equals a criminal one, whether its case type comes before the sequence or straight after it.
 5. An unsealed number that I write in any style reads back as the same number, with all its parts.
-6. A two-digit year always lands in my pivot window.
+6. A two-digit year always lands in my pivot window. Every year, and so every window, lies within 1900 to 2199.
 7. Sorting never loses or invents a number, and puts the numbers of one case together.
 
 ## Other rules
 - The words Case, Docket, Action, No and Number before the sequence are labels, and are skipped. Any other word there is the case type. Two different case types are refused.
 - Civ and Civil mean CV, and Crim and Criminal mean CR. No other codes are merged, so `24 C 1` isn't `24-cv-1`.
 - Only letters, blanks and the marks `- . , / ( )` may follow the sequence. So the defendant's number of `24-cr-123-2` is refused, and so is `24-123 [cv]`.
-- A hyphen or a case type has to stand between the year and the sequence, so `12.50` and `24 123` are refused.
+- A hyphen or a case type has to stand between the year and the sequence, so `12.50`, `24 123` and `24/123` are refused.
 - An office is digits, and office 0 isn't the same as none. An office or a sequence may be anything from 0 to 2^63 - 1.
-- A four-digit year is from 1000 to 9999, and needn't be in the window. Years aren't padded or trimmed, so `4` and `0024` are refused. A window begins in a year from 1000 to 9900.
+- A four-digit year needn't be in the window. Years aren't padded or trimmed, so `4` and `0024` are refused.
 - Typeset dashes and spaces are read as plain ones. Any other character that isn't ASCII is refused.

@@ -23,6 +23,8 @@ fn main() {
 
 **Sealing marks one value, and not the case.** Above, `filing` would still be written in full. So seal every number that equals a sealed one, as demo/main.stet does while it merges some records into a sorted list of cases.
 
+**Numbers with the sequence first aren't supported,** such as the Tax Court's `5678-24` or New Jersey's `L-1234-24`. Those two are refused. But one whose first part can pass for a year, such as `2024-24`, is read year first, so its redacted form, `2024-*****`, shows that part. Any two digits can pass for a year, and so can any four from 1900 to 2199.
+
 | Call | What it does |
 |-|-|
 | `docket.parse(text, window)` | Returns a `DocketNumber`, or fails with a `ParseError`, which repeats none of the text. |
@@ -35,12 +37,12 @@ fn main() {
 | `number.without_judges()` | Returns it without judges, so that an unsealed case has just one text in each style. |
 | `number.sequence()` | Returns the sequence, or none if it's sealed. |
 | `.office`, `.year`, `.case_type`, `.judges`, `.is_sealed` | The other parts. Letters are in capitals. |
-| `PivotWindow(first_year)` | The hundred years that two digits can mean. Check a year from outside with `FirstYear.of(n)`. |
+| `PivotWindow(first_year)` | The hundred years that two digits can mean. The first is from 1900 to 2100. Check a year from outside with `FirstYear.of(n)`. |
 
 A `DocketNumber` can't be put in a string, a log or JSON, or be a Map's key. Use `write`, and match lists by sorting them.
 
 ## Styles
-It reads an optional office and colon, a year of two or four digits, a sequence and then any judges' initials. An optional case type goes before or after the year, or straight after the sequence.
+It reads an optional office and colon, a year of two or four digits, a sequence and then any judges' initials. An optional case type goes before or after the year, or straight after the sequence. A year is from 1900 to 2199, and a text with any other is refused.
 
     1:24-cv-00123-ABC-DEF    1:2024cv00123    24 Civ. 123 (ABC)(DEF)
     CV 24-123-ABC (DEFx)     3:CV-05-1234     No. 24-1234
@@ -59,7 +61,7 @@ A `Style` has three settings for writing:
 ## What's proved
 Most of these are in proved.stet, and grammar.stet defines a valid number.
 - **Parsing.** An ASCII text is accepted exactly when it's a valid number, and gives the parts that it spells. Changing its judges or letter case, or adding zeros before its office or sequence, gives an equal number. A case type after the sequence doesn't count as a judge.
-- **Years.** A two-digit year becomes the one year in your window that ends in those digits.
+- **Years.** A two-digit year becomes the one year in your window that ends in those digits. An ASCII number is refused if the digits in its year's place can't pass for a year.
 - **Comparing.** Numbers are equal exactly when their office, year, case type and sequence are. Sealing one changes no comparison. A civil number never equals a criminal one, nor may they be the same case, whether the case type comes before the sequence or straight after it.
 - **Sorting.** The result is in order, has the same numbers, and keeps each case's numbers together and in the order that they had.
 - **Writing.** An unsealed number reads back from every style with all its parts, judges included. If the style shortens years, that's with the same window.

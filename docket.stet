@@ -24,7 +24,7 @@ pub type Style = writing.Style
 pub type Form = writing.Form
 
 // Reads a docket number in any of the styles that README.md lists. The window resolves a two-digit
-// year, and a four-digit one is taken as it is.
+// year, and a four-digit one has to be from 1900 to 2199.
 pub fn parse(text: Str, window: PivotWindow) -> DocketNumber fails ParseError {
   reading.read_number(reading.plain_capitals(text), window)
 }

@@ -7,10 +7,11 @@ import ./words
 import ./years { PivotWindow, Year }
 
 // A text is parsed before its case can be marked as sealed. So no error may hold any of the text,
-// or even a position in it, which would give away how long the sequence is.
+// or even a position in it, which would give away how long the sequence is. Nor has any a digit of
+// its own, which could match the sequence by chance.
 pub table ParseError     | message: Str {
   missing_year           | "a docket number needs a year and then a sequence"
-  invalid_year           | "a docket number's year must have two digits, or four without a leading zero"
+  invalid_year           | "a docket number's year must come before its sequence, and have two digits or be from nineteen hundred to twenty-one ninety-nine"
   missing_sequence       | "a docket number needs a hyphen or a case type after its year, and then a sequence"
   redacted               | "a redacted docket number can't be read"
   trailing_text          | "only judges' initials may follow a docket number's sequence"

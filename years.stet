@@ -1,10 +1,11 @@
 // Resolves two-digit years.
 
-// A year of four digits.
-pub type Year = Int where 1000 <= it <= 9999
+// The range is narrow so that a sequence which comes first is seldom taken for a year, which a
+// redacted form would show.
+pub type Year = Int where 1900 <= it <= 2199
 
-// A year that can begin a window, which has to end in a year of four digits too.
-pub type FirstYear = Int where 1000 <= it <= 9900
+// A year that can begin a window, which has to end in a Year too.
+pub type FirstYear = Int where 1900 <= it <= 2100
 
 pub type TwoDigits = Int where 0 <= it <= 99
 

@@ -42,7 +42,7 @@ fn case_list(mentions: [Record], window: PivotWindow) -> List<Text> {
 }
 
 expect case_list(records, PivotWindow(1970)) == [
-  "record 7: a docket number's year must have two digits, or four without a leading zero",
+  "record 7: a docket number's year must come before its sequence, and have two digits or be from nineteen hundred to twenty-one ninety-nine",
   "24-01234        1 record",
   "1:98-cr-00007   1 record",
   "1:24-cv-00123   2 records",
