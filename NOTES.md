@@ -1,11 +1,7 @@
 # Notes
 
 ## Open questions about the spec
-- **Should a sealed number read back?** The spec says that a written number parses back, and also that a sealed sequence is never written. Secrecy wins: a redacted form is refused when it's parsed.
-- **What is "the court" that a redacted form keeps?** The office prefix is the only part of a number that names a court, so that's what is kept. The case type stays too, and the judges are left out. Numbers from two different court systems can't be told apart.
-- **Is `24-cv-123` the same case as `1:24-cv-123`?** Not here, since it would then also be the same as `2:24-cv-123`, which is another case. The same goes for a missing case type. `may_be_same_case` is the looser test.
-- **Does a canonical style include the judges?** It does, so that a number reads back whole. Two equal numbers have the same text only after `without_judges()`.
-- **May sealed numbers be compared with any number?** The spec says that they compare as usual. So a program can find a sealed sequence by trying guesses, and a sorted list shows which two numbers it lies between.
+None.
 
 ## Rules that must always hold
 1. A sealed case's sequence never shows up in anything that the package writes, errors included. A number with its sequence first is refused, unless that part can pass for a year.
@@ -17,6 +13,11 @@
 7. Sorting never loses or invents a number, and puts the numbers of one case together.
 
 ## Other rules
+- A redacted form doesn't read back. `parse` refuses it.
+- The court that a redacted form keeps is the office. It keeps the case type too, and leaves out the judges.
+- A number without an office or a case type isn't the same case as one with it, though it may be.
+- The canonical styles include the judges.
+- A sealed number may be compared with any number.
 - The words Case, Docket, Action, No and Number before the sequence are labels, and are skipped. Any other word there is the case type. Two different case types are refused.
 - Civ and Civil mean CV, and Crim and Criminal mean CR. No other codes are merged, so `24 C 1` isn't `24-cv-1`.
 - Only letters, blanks and the marks `- . , / ( )` may follow the sequence. So the defendant's number of `24-cr-123-2` is refused, and so is `24-123 [cv]`.

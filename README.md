@@ -23,6 +23,8 @@ fn main() {
 
 **Sealing marks one value, and not the case.** Above, `filing` would still be written in full. So seal every number that equals a sealed one, as demo/main.stet does while it merges some records into a sorted list of cases.
 
+**Comparing can give a sealed sequence away.** A sealed number may be compared with any number. So someone who can try guesses can find its sequence, and its neighbors in a sorted list show what it lies between.
+
 **Numbers with the sequence first aren't supported,** such as the Tax Court's `5678-24` or New Jersey's `L-1234-24`. Those two are refused. But one whose first part can pass for a year, such as `2024-24`, is read year first, so its redacted form, `2024-*****`, shows that part. Any two digits can pass for a year, and so can any four from 1900 to 2199.
 
 | Call | What it does |
