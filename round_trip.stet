@@ -72,7 +72,6 @@ proof fn year_reads_back(year: Year, style: Style, window: PivotWindow) {
   claim is_digits(digits) and (digits.size == 2 or digits.size == 4)
   claim means_year(digits, year, window)
 
-  number_reads_back(year, 4)
   number_reads_back(year % 100, 2)
 }
 
