@@ -26,7 +26,13 @@ fn reads_a_long_text() -> Bool {
   docket.write(docket.parse(text, window)) == "2024-cv-00007{"-AB".repeat(200_000)}"
 }
 
+fn reads_a_case_type_before_many_judges() -> Bool {
+  text = "24-7{" (".repeat(200_000)}Crim.{"-cv".repeat(200_000)}"
+  docket.write(docket.parse(text, window)) == "2024-cr-00007{"-CV".repeat(200_000)}"
+}
+
 fn main() {
   if not sorts_a_large_docket() { panic("a large docket came out wrong") }
   if not reads_a_long_text() { panic("a long text was misread") }
+  if not reads_a_case_type_before_many_judges() { panic("a case type or a judge was misread") }
 }
