@@ -62,7 +62,7 @@ A `Style` has three settings for writing:
 
 ## What's proved
 Most of these are in proved.stet, and grammar.stet defines a valid number.
-- **Parsing.** An ASCII text is accepted exactly when it's a valid number, and gives the parts that it spells. Changing its judges or letter case, or adding zeros before its office or sequence, gives an equal number. A case type after the sequence doesn't count as a judge.
+- **Parsing.** An ASCII text is accepted exactly when it's a valid number, and gives the parts that it spells. Changing its judges or letter case, or adding zeros before its office or sequence, gives an equal number, unless the change adds, removes or replaces a word that's read as its case type.
 - **Years.** A two-digit year becomes the one year in your window that ends in those digits. An ASCII number is refused if the digits in its year's place can't pass for a year.
 - **Comparing.** Numbers are equal exactly when their office, year, case type and sequence are. Sealing one changes no comparison. A civil number never equals a criminal one, nor may they be the same case, whether the case type comes before the sequence or straight after it.
 - **Sorting.** The result is in order, has the same numbers, and keeps each case's numbers together and in the order that they had.
