@@ -69,4 +69,8 @@ Most of these are in proved.stet, and grammar.stet defines a valid number.
 - **Writing.** An unsealed number reads back from every style with all its parts, judges included. If the style shortens years, that's with the same window.
 - **Redaction.** A sealed number is written the same whatever its sequence and judges are. It keeps its office, year and case type, `parse` refuses it, and its `sequence()` is none.
 
-The types ensure that an error holds nothing of its input. Only tested are text that isn't ASCII, such as a number with en dashes, and which error a bad text gets.
+The types ensure that an error holds nothing of its input.
+
+## What's only tested
+- Text that isn't ASCII, such as a number with en dashes, and which error a bad text gets.
+- The example at the top of this page, which test/readme.sh runs in a project of its own.
