@@ -73,4 +73,5 @@ The types ensure that an error holds nothing of its input.
 
 ## What's only tested
 - Text that isn't ASCII, such as a number with en dashes, and which error a bad text gets.
+- That a caller has no other way to a sealed sequence. Only number.stet can open the seal, and test/no_way_in.sh holds it to a list of what it may offer. That script also tries to read the sequence, to unseal a number, and to put one in a string, a log, JSON, a failure or a Map's key, and expects the compiler to refuse each.
 - The example at the top of this page, which test/readme.sh runs in a project of its own.

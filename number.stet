@@ -1,7 +1,8 @@
 // The structured docket number, and how two of them compare.
 //
 // Only this module can look inside the seal around a sequence, so keep it small. It gives a sealed
-// sequence to no other code, not even the package's own writer.
+// sequence to no other code, not even the package's own writer. test/no_way_in.sh lists what it may
+// offer to other code.
 
 import ./grammar { is_code, trailing_code_for }
 import ./words { is_word }
