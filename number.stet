@@ -12,8 +12,8 @@ sealed Hidden
 
 pub type Natural = Int where 0 <= it
 
-// Every sequence is kept in a seal, which also hides it from debug prints and from formats such as
-// JSON. `is_sealed` says whether `sequence()` may give it out.
+// Every sequence is kept in a seal, which also hides it from debug prints, failed tests and formats
+// such as JSON. `is_sealed` says whether `sequence()` may give it out.
 pub type DocketNumber {
   pub readonly office: Natural?,
   pub readonly year: Year,
