@@ -1,3 +1,5 @@
+import unicode
+
 import ./docket { parse }
 
 const window = PivotWindow(1970)
@@ -79,6 +81,57 @@ test "skips labels and blanks" {
 test "reads the dashes and spaces of typeset text" {
   expect parts("1:24\u{2013}cv\u{2011}00123\u{2014}abc") == "1 2024 CV 123 ABC"
   expect parts("No.\u{a0}24\u{2009}Civ.\u{202f}123") == "_ 2024 CV 123"
+}
+
+test "every typeset dash is read as a hyphen" {
+  dash = each("\u{2010}\u{2011}\u{2012}\u{2013}\u{2014}\u{2015}\u{2212}".char_list())
+  expect parts("24{dash}123{dash}abc") == "_ 2024 _ 123 ABC"
+}
+
+test "typeset text is refused for the same reasons as plain text" {
+  // A space doesn't join digits, nor does it stand for the hyphen after a year.
+  expect parse("24-cv-1\u{202f}234", window) fails :trailing_text
+  expect parse("24\u{a0}123", window) fails :missing_sequence
+  expect parse("24\u{2013}cr\u{2013}123\u{2013}2", window) fails :trailing_text
+  expect parse("1:24\u{2013}cv\u{2013}*****", window) fails :redacted
+}
+
+test "a character that only looks like part of a number is refused, wherever it stands" {
+  stranger = each(
+    "\u{ff13}",  // A full-width 3.
+    "\u{b2}",    // A raised 2, as of a footnote.
+    "\u{663}",   // An Arabic-Indic 3.
+    "\u{441}",   // A Cyrillic letter that looks like c.
+    "\u{131}",   // A dotless i, whose capital is I, and whose low byte is the digit 1.
+    "\u{ff1a}",  // A full-width colon.
+    "\u{301}",   // A combining accent.
+    "\u{ad}",    // A soft hyphen.
+    "\u{200b}",  // A zero-width space.
+    "\u{202e}",  // A mark that shows what follows from right to left.
+  )
+
+  text = "No. 1:24-cv-12 (AB)"
+  for at in 0..=text.size {
+    expect parse("{text[..at]}{stranger}{text[at..]}", window) fails _
+  }
+}
+
+// Any other character there would be dropped, and the text might then name another case.
+test "in all of Unicode, only a space or a dash is read after a sequence" {
+  for code in 128..=0x10_ffff {
+    c = Char.of(u32(code)) else continue
+    category = unicode.category(c)
+    is_space =
+      category is :space_separator | :line_separator | :paragraph_separator or c == '\u{85}'
+    is_dash = category is :dash_punctuation or c == '\u{2212}'
+
+    parsed = parse("1:24-cv-12{c}", window) catch _ {
+      expect not is_space
+      continue
+    }
+
+    expect (is_space or is_dash) and parsed.sequence() == 12
+  }
 }
 
 test "only a two-digit year depends on the window" {
