@@ -62,8 +62,8 @@ A `Style` has three settings for writing:
 
 ## What's proved
 Most of these are in proved.stet, and grammar.stet defines a valid number.
-- **Parsing.** An ASCII text is accepted exactly when it's a valid number, and gives the parts that it spells. Changing its judges or letter case, or adding zeros before its office or sequence, gives an equal number, unless the change adds, removes or replaces a word that's read as its case type.
-- **Years.** A two-digit year becomes the one year in your window that ends in those digits. An ASCII number is refused if the digits in its year's place can't pass for a year.
+- **Parsing.** A text is accepted exactly when it's a valid number, and gives the parts that it spells. Typeset dashes and spaces count as plain ones, and a text with any other character that isn't ASCII, such as a full-width digit, is refused. Changing its judges or letter case, or adding zeros before its office or sequence, gives an equal number, unless the change adds, removes or replaces a word that's read as its case type.
+- **Years.** A two-digit year becomes the one year in your window that ends in those digits. A number is refused if the digits in its year's place can't pass for a year.
 - **Comparing.** Numbers are equal exactly when their office, year, case type and sequence are. Sealing one changes no comparison. A civil number never equals a criminal one, nor may they be the same case, whether the case type comes before the sequence or straight after it.
 - **Sorting.** The result is in order, has the same numbers, and keeps each case's numbers together and in the order that they had.
 - **Writing.** An unsealed number reads back from every style with all its parts, judges included. If the style shortens years, that's with the same window.
@@ -72,7 +72,7 @@ Most of these are in proved.stet, and grammar.stet defines a valid number.
 The types ensure that an error holds nothing of its input.
 
 ## What's only tested
-- Text that isn't ASCII, such as a number with en dashes, and which error a bad text gets.
+- Which error a bad text gets.
 - That a caller has no other way to a sealed sequence. Only number.stet can open the seal, and test/no_way_in.sh holds it to a list of what it may offer. That script also tries to read the sequence, to unseal a number, and to put one in a string, a log, JSON, a failure or a Map's key, and expects the compiler to refuse each.
 - That `trace`, a failed test and `stet eval` show nothing of a sealed sequence. test/debug_output.sh compares what they print for two different ones.
 - The example at the top of this page, which test/readme.sh runs in a project of its own.

@@ -20,9 +20,38 @@ pub spec fn Spelling.text(self) -> [u8] {
   @label + @office + @lead + @year + @middle + @sequence + @suffix
 }
 
-// The text is this spelling, in either letter case. Text that isn't ASCII is only tested.
-pub spec fn spells(text: [u8], spelling: Spelling) -> Bool {
-  text.map(c => c.upper_ascii()) == spelling.text() and every c in text { c < 128 }
+// These two take a code point. They list every character outside ASCII that a number may have.
+pub spec fn is_typeset_dash(c: Int) -> Bool { c is 0x2010..=0x2015 | 0x2212 }
+
+pub spec fn is_typeset_space(c: Int) -> Bool {
+  c is 0x85 | 0xa0 | 0x1680 | 0x2000..=0x200a | 0x2028 | 0x2029 | 0x202f | 0x205f | 0x3000
+}
+
+// The character of a spelling that a code point stands for. No valid spelling has a question mark.
+pub spec fn stands_for(c: Int) -> u8 {
+  if 0 <= c < 128 {
+    u8(c).upper_ascii()
+  } else if is_typeset_dash(c) {
+    '-'
+  } else if is_typeset_space(c) {
+    ' '
+  } else {
+    '?'
+  }
+}
+
+pub spec fn plain_text(text: [u8]) -> [u8] { utf8_chars(text).map(c => stands_for(c)) }
+
+// The text is this spelling, in either letter case, and with plain or typeset dashes and spaces.
+pub spec fn spells(text: [u8], spelling: Spelling) -> Bool { plain_text(text) == spelling.text() }
+
+pub proof fn ascii_is_plain(text: [u8]) {
+  require every c in text { c < 128 }
+  decreases text.size
+  claim utf8_chars(text) == text.map(c => Int(c))
+  claim plain_text(text) == text.map(c => c.upper_ascii())
+
+  if text.size > 0 { ascii_is_plain(text[1..]) }
 }
 
 pub spec fn is_digits(text: [u8]) -> Bool {

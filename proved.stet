@@ -39,10 +39,21 @@ pub proof fn reads_every_spelling(text: Str, spelling: Spelling, window: PivotWi
   layout.cut_finds(reading.plain_capitals(text), spelling)
 }
 
-// No other ASCII text is accepted.
+// No other text is accepted.
 pub proof fn reads_only_spellings(text: Str, window: PivotWindow) {
-  require text.bytes.is_ascii(), parse(text, window) returns _
+  require parse(text, window) returns _
   claim any spelling: Spelling { spelling.is_valid() and spells(text, spelling) }
+}
+
+// A character that the package doesn't know, such as a full-width digit, is never skipped or taken
+// for another, which could turn one case's number into another's.
+pub proof fn strange_characters_are_refused(text: Str, at: Size, window: PivotWindow) {
+  require at < utf8_chars(text).size
+
+  spec c = utf8_chars(text)[at]
+  claim if c >= 128 and not grammar.is_typeset_dash(c) and not grammar.is_typeset_space(c) {
+    parse(text, window) fails _
+  }
 }
 
 // A filing in a civil case is never matched with a criminal one, even loosely.
@@ -134,6 +145,7 @@ pub proof fn written_numbers_read_back(number: DocketNumber, style: Style, windo
 
   round_trip.writes_canonical(number, style)
   round_trip.canonical_means_number(number, style, window)
+  grammar.ascii_is_plain(write(number, style))
   reads_every_spelling(write(number, style), round_trip.canonical(number, style), window)
 }
 

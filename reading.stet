@@ -26,10 +26,19 @@ ParseError is Shown {
 // Puts a text in ASCII capitals. A number that's copied from a typeset filing often has other
 // dashes and spaces, which look the same as the plain ones.
 pub fn plain_capitals(text: Str) -> List<u8> {
-  if text.bytes.is_ascii() { text.bytes.upper_ascii() } else { text.char_list().map(plain_capital) }
+  claim result == grammar.plain_text(text)
+
+  if text.bytes.is_ascii() {
+    proof grammar.ascii_is_plain(text)
+    text.bytes.upper_ascii()
+  } else {
+    text.char_list().map(plain_capital)
+  }
 }
 
 fn plain_capital(c: Char) -> u8 {
+  claim result == grammar.stands_for(Int(c))
+
   match c {
     '\u{0}'..='\u{7f}' => u8(Int(c)).upper_ascii()
     '\u{2010}'..='\u{2015}' | '\u{2212}' => '-'

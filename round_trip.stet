@@ -44,7 +44,9 @@ spec fn middle(docket: DocketNumber, form: Form) -> [u8] {
 
 pub proof fn writes_canonical(docket: DocketNumber, style: Style) {
   require not docket.is_sealed
-  claim spells(writing.write(docket, style), canonical(docket, style))
+
+  spec text = writing.write(docket, style).bytes
+  claim text.map(c => c.upper_ascii()) == canonical(docket, style).text() and text.is_ascii()
 
   judges_read_back(docket.judges)
   number_reads_back(docket.office else 0, 0)
