@@ -73,8 +73,6 @@ proof fn year_reads_back(year: Year, style: Style, window: PivotWindow) {
   spec digits = year_digits(year, style)
   claim is_digits(digits) and (digits.size == 2 or digits.size == 4)
   claim means_year(digits, year, window)
-
-  number_reads_back(year % 100, 2)
 }
 
 proof fn case_type_reads_back(docket: DocketNumber, style: Style) {
