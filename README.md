@@ -68,8 +68,7 @@ Most of these are in proved.stet, and grammar.stet defines a valid number.
 - **Sorting.** The result is in order, has the same numbers, and keeps each case's numbers together and in the order that they had.
 - **Writing.** An unsealed number reads back from every style with all its parts, judges included. If the style shortens years, that's with the same window.
 - **Redaction.** A sealed number is written the same whatever its sequence and judges are. It keeps its office, year and case type, `parse` refuses it, and its `sequence()` is none.
-
-The types ensure that an error holds nothing of its input.
+- **Errors.** A text with a year and a sequence in their places gets the same error whatever that sequence is, unless it's too large for an Int. The types ensure that an error holds nothing of its input.
 
 ## What's only tested
 - Which error a bad text gets.

@@ -68,17 +68,23 @@ fn take_run(text: [u8], set: AsciiSet) -> ([u8], [u8]) {
   (text[..end], text[end..])
 }
 
-// A text can be laid out in only one way, which `cut` finds.
-pub proof fn cut_finds(text: [u8], spelling: Spelling) {
-  require spelling.is_laid_out(), text == spelling.text()
-  claim cut(text).spelling() == spelling and cut(text).unread.size == 0
+// The text is empty, or begins with something that can't go on a sequence or its suffix.
+pub spec fn ends_a_number(text: [u8]) -> Bool {
+  text.size == 0 or not (grammar.is_digits(text[..1]) or grammar.is_suffix(text[..1]))
+}
 
-  after_middle = spelling.sequence + spelling.suffix
+// A text can be laid out in only one way, which `cut` finds.
+pub proof fn cut_finds(text: [u8], spelling: Spelling, unread: [u8]) {
+  require spelling.is_laid_out(), text == spelling.text() + unread, ends_a_number(unread)
+  claim cut(text).spelling() == spelling and cut(text).unread == unread
+
+  after_sequence = spelling.suffix + unread
+  after_middle = spelling.sequence + after_sequence
   after_year = spelling.middle + after_middle
   after_lead = spelling.year + after_year
   after_office = spelling.lead + after_lead
-  run_ends(spelling.suffix, [], suffix_characters)
-  run_ends(spelling.sequence, spelling.suffix, digits)
+  run_ends(spelling.suffix, unread, suffix_characters)
+  run_ends(spelling.sequence, after_sequence, digits)
   run_ends(spelling.middle, after_middle, middle_characters)
   run_ends(spelling.year, after_year, digits)
   run_ends(spelling.lead, after_lead, lead_characters)

@@ -1,7 +1,7 @@
 // The package's laws, each of which is about several calls. Callers can't import this file.
 
 import ./docket { Style, parse, write }
-import ./grammar { Spelling, is_suffix, spells }
+import ./grammar { Spelling, is_suffix, plain_text, spells, value }
 import ./layout
 import ./number { DocketNumber }
 import ./reading
@@ -36,7 +36,7 @@ pub proof fn reads_every_spelling(text: Str, spelling: Spelling, window: PivotWi
   require spelling.is_valid(), spells(text, spelling)
   claim spelling.means(parse(text, window), window)
 
-  layout.cut_finds(reading.plain_capitals(text), spelling)
+  layout.cut_finds(reading.plain_capitals(text), spelling, [])
 }
 
 // No other text is accepted.
@@ -131,7 +131,7 @@ pub spec fn respelled(
 }
 
 proof fn zeros_add_nothing(count: Size, digits: [u8]) {
-  claim grammar.value(repeated_byte('0', count) + digits) == grammar.value(digits)
+  claim value(repeated_byte('0', count) + digits) == value(digits)
 }
 
 // An unsealed number reads back from every style, with every part as it was, judges included. If
@@ -168,13 +168,33 @@ pub proof fn redaction_hides_the_sequence(a: DocketNumber, b: DocketNumber, styl
   claim write(a, style) == write(b, style)
 }
 
+// A text is parsed before its case can be sealed, so the choice of error mustn't tell anything of
+// its sequence either. `b` is `a` with another sequence, and `unread` is any stray text after both.
+pub proof fn errors_hide_the_sequence(
+  a: Str,
+  b: Str,
+  spelling: Spelling,
+  other: Spelling,
+  unread: [u8],
+  window: PivotWindow,
+) {
+  require spelling.is_laid_out(), other.is_laid_out(), layout.ends_a_number(unread)
+  require other == Spelling { ..spelling, sequence: other.sequence }
+  require plain_text(a) == spelling.text() + unread, plain_text(b) == other.text() + unread
+  require value(spelling.sequence) <= Int.max_value(), value(other.sequence) <= Int.max_value()
+  claim if parse(a, window) fails problem { parse(b, window) fails same and same == problem }
+
+  layout.cut_finds(reading.plain_capitals(a), spelling, unread)
+  layout.cut_finds(reading.plain_capitals(b), other, unread)
+}
+
 // Some courts write the sequence where the year belongs, and a redacted form would show it there.
 // Whatever surrounds that part, the text is refused unless it can pass for a year.
 pub proof fn a_leading_sequence_is_refused(text: Str, spelling: Spelling, window: PivotWindow) {
   require spelling.is_laid_out(), spells(text, spelling), not grammar.is_year(spelling.year)
   claim parse(text, window) fails _
 
-  layout.cut_finds(reading.plain_capitals(text), spelling)
+  layout.cut_finds(reading.plain_capitals(text), spelling, [])
 }
 
 // A redacted form begins as the unsealed number does, with the office, the year and the case type.

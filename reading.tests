@@ -189,3 +189,11 @@ test "no error repeats any of the number" {
   problem = each(ParseError.all)
   expect not "{problem}".chars.any(c => c.is_digit())
 }
+
+test "a mistake gets the same error whatever the sequence is" {
+  sequence = each("0", "7", "00123", "86753091", "9223372036854775807")
+  expect parse("224-cv-{sequence}", window) fails :invalid_year
+  expect parse("24 {sequence}", window) fails :missing_sequence
+  expect parse("24-cr-{sequence}-2", window) fails :trailing_text
+  expect parse("CR 24-cv-{sequence}", window) fails :conflicting_case_types
+}
