@@ -68,14 +68,16 @@ fn take_run(text: [u8], set: AsciiSet) -> ([u8], [u8]) {
   (text[..end], text[end..])
 }
 
-// The text is empty, or begins with something that can't go on a sequence or its suffix.
-pub spec fn ends_a_number(text: [u8]) -> Bool {
-  text.size == 0 or not (grammar.is_digits(text[..1]) or grammar.is_suffix(text[..1]))
+// What comes after the spelling can't be more of its suffix, or more of its sequence.
+pub spec fn ends_before(spelling: Spelling, unread: [u8]) -> Bool {
+  if unread.size == 0 { return true }
+  not grammar.is_suffix(unread[..1])
+    and (spelling.suffix.size > 0 or not grammar.is_digits(unread[..1]))
 }
 
 // A text can be laid out in only one way, which `cut` finds.
 pub proof fn cut_finds(text: [u8], spelling: Spelling, unread: [u8]) {
-  require spelling.is_laid_out(), text == spelling.text() + unread, ends_a_number(unread)
+  require spelling.is_laid_out(), text == spelling.text() + unread, ends_before(spelling, unread)
   claim cut(text).spelling() == spelling and cut(text).unread == unread
 
   after_sequence = spelling.suffix + unread

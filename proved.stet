@@ -178,7 +178,7 @@ pub proof fn errors_hide_the_sequence(
   unread: [u8],
   window: PivotWindow,
 ) {
-  require spelling.is_laid_out(), other.is_laid_out(), layout.ends_a_number(unread)
+  require spelling.is_laid_out(), other.is_laid_out(), layout.ends_before(spelling, unread)
   require other == Spelling { ..spelling, sequence: other.sequence }
   require plain_text(a) == spelling.text() + unread, plain_text(b) == other.text() + unread
   require value(spelling.sequence) <= Int.max_value(), value(other.sequence) <= Int.max_value()
