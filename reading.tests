@@ -185,6 +185,21 @@ test "an office or a sequence may be as large as an Int" {
   expect parse(each("9223372036854775808:24-1", "24-9223372036854775808"), window) fails :too_large
 }
 
+test "each error's message names its cause" {
+  cause = each(ParseError.all)
+  phrase = match cause {
+    :missing_year => "needs a year"
+    :invalid_year => "have two digits"
+    :missing_sequence => "needs a hyphen or a case type"
+    :redacted => "redacted"
+    :trailing_text => "may follow"
+    :conflicting_case_types => "two case types"
+    :too_large => "too large"
+  }
+
+  expect ParseError.all.filter(problem => "{problem}".contains(phrase)) == [cause]
+}
+
 test "no error repeats any of the number" {
   problem = each(ParseError.all)
   expect not "{problem}".chars.any(c => c.is_digit())

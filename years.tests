@@ -14,3 +14,7 @@ test "a window can be one century, or at either end of the years" {
   expect PivotWindow(2100).resolve(99) == 2199
   expect FirstYear.of(1899) is none and FirstYear.of(2101) is none
 }
+
+test "any year from 1900 to 2100 can begin a window" {
+  for year in 1900..=2100 { expect FirstYear.of(year) == year }
+}
