@@ -67,11 +67,18 @@ Most of these are in proved.stet, and grammar.stet defines a valid number.
 - **Comparing.** Numbers are equal exactly when their office, year, case type and sequence are. Sealing one changes no comparison. A civil number never equals a criminal one, nor may they be the same case, whether the case type comes before the sequence or straight after it.
 - **Sorting.** The result is in order, has the same numbers, and keeps each case's numbers together and in the order that they had.
 - **Writing.** An unsealed number reads back from every style with all its parts, judges included. If the style shortens years, that's with the same window.
-- **Redaction.** A sealed number is written the same whatever its sequence and judges are. It keeps its office, year and case type, `parse` refuses it, and its `sequence()` is none.
-- **Errors.** A text with a year and a sequence in their places gets the same error whatever that sequence is, unless it's too large for an Int. The types ensure that an error holds nothing of its input.
+- **Redaction.** A sealed number is written the same whatever its sequence and judges are. It keeps its office, year and case type, `parse` refuses it, and its `sequence()` is none. It's still sealed after `without_judges` or `sort`.
+- **Errors.** If a text has a number's layout as far as its sequence, it gets the same error whatever that sequence is, unless the sequence is too large for an Int. The types ensure that an error holds nothing of its input.
+- **Crashes.** No call panics or runs forever. That doesn't cover running out of memory.
+
+The proofs stop at the package's calls. They can't show that grammar.stet matches what courts write, or that you seal the right numbers, and they don't cover what you do with a number's original text.
+
+## What's checked at run time
+A year that you pass to `PivotWindow` is checked in your own code, which panics if it's out of range. So are the digits that you pass to a window's `resolve`. `FirstYear.of(n)` and `TwoDigits.of(n)` return none instead.
 
 ## What's only tested
-- Which error a bad text gets.
+- Which error a bad text gets, and how its message is worded.
+- Which letters `write` puts in lower case, and a `Style`'s defaults.
 - That a caller has no other way to a sealed sequence. Only number.stet can open the seal, and test/no_way_in.sh holds it to a list of what it may offer. That script also tries to read the sequence, to unseal a number, and to put one in a string, a log, JSON, a failure or a Map's key, and expects the compiler to refuse each.
 - That `trace`, a failed test and `stet eval` show nothing of a sealed sequence. test/debug_output.sh compares what they print for two different ones.
 - The example at the top of this page, which test/readme.sh runs in a project of its own.
