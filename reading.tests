@@ -78,6 +78,14 @@ test "skips labels and blanks" {
   expect parts("Civil Action No. 1:24-cv-123") == "1 2024 CV 123"
 }
 
+test "a label doesn't stand in for the hyphen or the case type after a year" {
+  expect parse(
+    each("Docket 12 No. 5", "Vol. 24 No. 3", "24No123", "1:24 Case Number 123"),
+    window,
+  ) fails :missing_sequence
+  expect parts("24 Civ. No. 123") == "_ 2024 CV 123" and parts("24-No. 123") == "_ 2024 _ 123"
+}
+
 test "reads the dashes and spaces of typeset text" {
   expect parts("1:24\u{2013}cv\u{2011}00123\u{2014}abc") == "1 2024 CV 123 ABC"
   expect parts("No.\u{a0}24\u{2009}Civ.\u{202f}123") == "_ 2024 CV 123"
