@@ -157,7 +157,7 @@ pub spec fn is_year(digits: [u8]) -> Bool {
 pub spec fn Spelling.is_valid(self) -> Bool {
   @is_laid_out()
     and is_year(@year)
-    and (any c in @middle { c is '-' | 'A'..='Z' })
+    and (@middle.has('-') or codes_in(@middle).size > 0)
     and value(@office) <= Int.max_value()
     and value(@sequence) <= Int.max_value()
     and all_agree(@codes())

@@ -56,6 +56,17 @@ pub proof fn strange_characters_are_refused(text: Str, at: Size, window: PivotWi
   }
 }
 
+// Two numbers with only blanks, periods and labels between them, as in "12.50" or "12 No. 5", are
+// never taken for a case.
+pub proof fn loose_numbers_are_refused(text: Str, spelling: Spelling, window: PivotWindow) {
+  require spelling.is_laid_out(), spells(text, spelling)
+  claim if parse(text, window) returns number {
+    spelling.middle.has('-') or number.case_type is not none
+  }
+
+  layout.cut_finds(reading.plain_capitals(text), spelling, [])
+}
+
 // A filing in a civil case is never matched with a criminal one, even loosely.
 pub proof fn civil_never_matches_criminal(
   a: Str,
