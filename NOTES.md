@@ -21,7 +21,7 @@ None.
 - The words Case, Docket, Action, No and Number before the sequence are labels, and are skipped. Any other word there is the case type. Two different case types are refused.
 - Civ and Civil mean CV, and Crim and Criminal mean CR. No other codes are merged, so `24 C 1` isn't `24-cv-1`.
 - Only letters, blanks and the marks `- . , / ( )` may follow the sequence. So the defendant's number of `24-cr-123-2` is refused, and so is `24-123 [cv]`.
-- A hyphen or a case type has to stand between the year and the sequence, so `12.50`, `24 123` and `24/123` are refused.
+- A hyphen or a case type has to stand between the year and the sequence, so `12.50`, `24 123`, `24 No. 123` and `24/123` are refused.
 - An office is digits, and office 0 isn't the same as none. An office or a sequence may be anything from 0 to 2^63 - 1.
 - A four-digit year needn't be in the window. Years aren't padded or trimmed, so `4` and `0024` are refused.
 - Typeset dashes (U+2010 to U+2015, and the minus sign U+2212) and Unicode's white space are read as plain hyphens and spaces. Any other character that isn't ASCII is refused, even an invisible one or a full-width digit or hyphen.

@@ -60,8 +60,8 @@ pub fn read_number(text: [u8], window: PivotWindow) -> DocketNumber fails ParseE
   if pieces.sequence.is_empty() { fail :missing_sequence }
   if not pieces.unread.is_empty() { fail :trailing_text }
 
-  // Otherwise an amount such as 12.50 would pass for a docket number.
-  if not pieces.middle.any(c => c is '-' | 'A'..='Z') { fail :missing_sequence }
+  // Otherwise an amount such as 12.50, or "Vol. 12 No. 5", would pass for a docket number.
+  if not pieces.middle.has('-') and not names_case_type(pieces.middle) { fail :missing_sequence }
 
   office: Natural? = if pieces.office.is_empty() { none } else { read_natural(pieces.office) }
   sequence = read_natural(pieces.sequence)
@@ -90,6 +90,12 @@ fn read_natural(digits: [u8]) -> Natural fails ParseError {
   claim if succeeds { result == value(digits) }
 
   digits.parse_digits(10) else fail :too_large
+}
+
+fn names_case_type(piece: [u8]) -> Bool {
+  claim result == (codes_in(piece).size > 0)
+
+  words.split(piece).any(word => words.case_type_for(word) is not none)
 }
 
 // If no case type comes before the sequence, the first word after it may be one.
