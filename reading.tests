@@ -78,6 +78,13 @@ test "skips labels and blanks" {
   expect parts("Civil Action No. 1:24-cv-123") == "1 2024 CV 123"
 }
 
+test "a civil and a criminal case differ, whatever label introduces them" {
+  label = each("Docket No.", "Dkt. No.", "Docket Nos.", "Cause No.", "Appeal No.", "File No.")
+  civil = parse("{label} 24-1234-cv", window)
+  expect civil != parse("{label} 24-1234-cr", window)
+  expect civil == parse("24-cv-1234", window)
+}
+
 test "a label doesn't stand in for the hyphen or the case type after a year" {
   expect parse(
     each("Docket 12 No. 5", "Vol. 24 No. 3", "24No123", "1:24 Case Number 123"),
