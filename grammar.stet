@@ -87,9 +87,27 @@ pub spec fn Spelling.is_laid_out(self) -> Bool {
     and (if @office.size == 0 { @label.size == 0 } else { @lead.size > 0 and @lead[0] == ':' })
 }
 
+// A label introduces a number, as in "Dkt. Nos." or "Cause No.", and says nothing of its case type.
+spec fn is_label(word: [u8]) -> Bool {
+  word == "CASE"
+    or word == "ACTION"
+    or word == "APPEAL"
+    or word == "CAUSE"
+    or word == "MATTER"
+    or word == "DOCKET"
+    or word == "DKT"
+    or word == "FILE"
+    or word == "INDEX"
+    or word == "NO"
+    or word == "NOS"
+    or word == "NUM"
+    or word == "NUMBER"
+    or word == "NUMBERS"
+}
+
 // The case type that a word stands for, if it isn't a label.
 pub spec fn code_for(word: [u8]) -> [u8]? {
-  if word == "CASE" or word == "DOCKET" or word == "ACTION" or word == "NO" or word == "NUMBER" {
+  if is_label(word) {
     none
   } else if word == "CIV" or word == "CIVIL" {
     "CV".bytes

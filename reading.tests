@@ -85,6 +85,13 @@ test "a civil and a criminal case differ, whatever label introduces them" {
   expect civil == parse("24-cv-1234", window)
 }
 
+test "a label changes nothing of the number after it" {
+  noun = each("", "Case", "Action", "Appeal", "Cause", "Matter", "Docket", "Dkt.", "File", "Index")
+  sign = each("", "#", "No.", "Nos.", "Num.", "Number", "Numbers:")
+  text = each("24-1234", "24-1234-cr(L)", "1:24-cv-123-ABC", "MJ 24-123", "Criminal No. 24-123")
+  expect parts("{noun} {sign} {text}") == parts(text)
+}
+
 test "a label doesn't stand in for the hyphen or the case type after a year" {
   expect parse(
     each("Docket 12 No. 5", "Vol. 24 No. 3", "24No123", "1:24 Case Number 123"),
