@@ -18,7 +18,7 @@ None.
 - A number without an office or a case type isn't the same case as one with it, though it may be.
 - The canonical styles include the judges.
 - A sealed number may be compared with any number.
-- The words Case, Docket, Action, No and Number before the sequence are labels, and are skipped. Any other word there is the case type. Two different case types are refused.
+- Two different case types before the sequence are refused.
 - Civ and Civil mean CV, and Crim and Criminal mean CR. No other codes are merged, so `24 C 1` isn't `24-cv-1`.
 - Only letters, blanks and the marks `- . , / ( )` may follow the sequence. So the defendant's number of `24-cr-123-2` is refused, and so is `24-123 [cv]`.
 - A hyphen or a case type has to stand between the year and the sequence, so `12.50`, `24 123`, `24 No. 123` and `24/123` are refused.

@@ -36,7 +36,8 @@ pub fn split(text: [u8]) -> List<Text> {
 // The case type that a word stands for, or none if it's part of a label such as "Case No.".
 pub fn case_type_for(word: Str) -> Str? {
   match word {
-    "CASE" | "DOCKET" | "ACTION" | "NO" | "NUMBER" => none
+    "CASE" | "ACTION" | "APPEAL" | "CAUSE" | "MATTER" | "DOCKET" | "DKT" | "FILE" | "INDEX" => none
+    "NO" | "NOS" | "NUM" | "NUMBER" | "NUMBERS" => none
     "CIV" | "CIVIL" => "CV"
     "CRIM" | "CRIMINAL" => "CR"
     else => word
