@@ -105,6 +105,11 @@ test "reads the dashes and spaces of typeset text" {
   expect parts("No.\u{a0}24\u{2009}Civ.\u{202f}123") == "_ 2024 CV 123"
 }
 
+test "reads the page breaks and line breaks of exported text" {
+  expect parts("\u{c}Case 1:24-cv-00123-ABC") == "1 2024 CV 123 ABC"
+  expect parts("24 Civ.\u{b}123\u{b}(ABC)") == "_ 2024 CV 123 ABC"
+}
+
 test "every typeset dash is read as a hyphen" {
   dash = each("\u{2010}\u{2011}\u{2012}\u{2013}\u{2014}\u{2015}\u{2212}".char_list())
   expect parts("24{dash}123{dash}abc") == "_ 2024 _ 123 ABC"
