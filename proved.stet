@@ -45,6 +45,14 @@ pub proof fn reads_only_spellings(text: Str, window: PivotWindow) {
   claim any spelling: Spelling { spelling.is_valid() and spells(text, spelling) }
 }
 
+// Whatever Unicode calls white space may stand wherever a plain space may.
+pub proof fn any_white_space_is_a_blank(c: Char) {
+  require c.is_space()
+
+  spec blank = [grammar.stands_for(Int(c))]
+  claim grammar.is_lead(blank) and grammar.is_middle(blank) and is_suffix(blank)
+}
+
 // A character that the package doesn't know, such as a full-width digit, is never skipped or taken
 // for another, which could turn one case's number into another's.
 pub proof fn strange_characters_are_refused(text: Str, at: Size, window: PivotWindow) {
