@@ -58,7 +58,7 @@ pub spec fn is_digits(text: [u8]) -> Bool {
   every c in text { '0' <= c <= '9' }
 }
 
-spec fn fits_anywhere(c: u8) -> Bool { c is 'A'..='Z' | ' ' | '\t' | '\r' | '\n' | '-' | '.' }
+spec fn fits_anywhere(c: u8) -> Bool { c is 'A'..='Z' | ' ' | '\t'..='\r' | '-' | '.' }
 
 pub spec fn is_lead(text: [u8]) -> Bool {
   every c in text { fits_anywhere(c) or c is ':' | '#' }

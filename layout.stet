@@ -9,9 +9,9 @@
 import ./grammar { Spelling }
 
 const digits = ascii_set("0123456789")
-const lead_characters = ascii_set("ABCDEFGHIJKLMNOPQRSTUVWXYZ \t\r\n-.:#")
-const middle_characters = ascii_set("ABCDEFGHIJKLMNOPQRSTUVWXYZ \t\r\n-.")
-const suffix_characters = ascii_set("ABCDEFGHIJKLMNOPQRSTUVWXYZ \t\r\n-.,/()")
+const lead_characters = ascii_set("ABCDEFGHIJKLMNOPQRSTUVWXYZ \t\n\u{b}\u{c}\r-.:#")
+const middle_characters = ascii_set("ABCDEFGHIJKLMNOPQRSTUVWXYZ \t\n\u{b}\u{c}\r-.")
+const suffix_characters = ascii_set("ABCDEFGHIJKLMNOPQRSTUVWXYZ \t\n\u{b}\u{c}\r-.,/()")
 
 // Any piece may be empty. `unread` is whatever follows the last piece that fitted.
 pub data Pieces {
