@@ -13,3 +13,27 @@ test "nothing is listed if a sealed record can't be read" {
   expect case_list(mentions, window)
     == ["no list, since sealed record 2 can't be read: {docket.ParseError.trailing_text}"]
 }
+
+table Spelling   | text: Str {
+  full           | "2:23-mj-04567-DEF"
+  type_first     | "2:MJ-2023-4567"
+  no_office      | "23-mj-4567"
+  no_case_type   | "2:23-4567"
+  bare           | "No. 23-4567"
+  with_defendant | "2:23-mj-4567-2"
+}
+
+test "one sealed record hides its case's sequence, however any record spells it" (
+  before: List<Spelling>,
+  marked: Spelling,
+  after: List<Spelling>,
+) {
+  var mentions = before.map(spelling => Record { number: spelling.text })
+  mentions.push(Record { number: marked.text, is_sealed: true })
+  for spelling in after { mentions.push(Record { number: spelling.text }) }
+  mentions.push(Record { number: "2:23-mj-4568" })
+
+  lines = case_list(mentions, window)
+  expect not lines.any(line => line.contains("4567"))
+  expect lines.has("2:23-mj-04568   1 record") == (marked != :with_defendant)
+}
