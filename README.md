@@ -21,7 +21,7 @@ fn main() {
 }
 ```
 
-**Sealing marks one value, and not the case.** Above, `filing` would still be written in full. So seal every number that equals a sealed one, as demo/main.stet does while it merges some records into a sorted list of cases.
+**Sealing marks one value, and not the case.** Above, `filing` would still be written in full. So would `24-cv-123`, which has no office and so doesn't even equal it. Seal every number for which `may_be_same_case` matches a sealed one, and publish nothing if a sealed case's text is refused. demo/main.stet does both while it merges some records into a sorted list of cases.
 
 **Comparing can give a sealed sequence away.** A sealed number may be compared with any number. So someone who can try guesses can find its sequence, and its neighbors in a sorted list show what it lies between.
 

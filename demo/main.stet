@@ -10,13 +10,18 @@ const records: List<Record> = [
   Record { number: "2:23-mj-04567-DEF", is_sealed: true },
   Record { number: "2:MJ-2023-4567" },
   Record { number: "No. 24-1234" },
-  Record { number: "1:224-cv-9", is_sealed: true },
+  Record { number: "1:224-cv-9" },
 ]
 
 fn case_list(mentions: [Record], window: PivotWindow) -> List<Text> {
   var numbers = List<DocketNumber>(), lines = List<Text>()
   for index, record in mentions {
     number = docket.parse(record.number, window) catch problem {
+      // Any other record might be of the same case, so none is safe to list.
+      if record.is_sealed {
+        return ["no list, since sealed record {index + 1} can't be read: {problem}"]
+      }
+
       // Name the record and not its text, which may be the number of a sealed case.
       lines.push("record {index + 1}: {problem}")
       continue
@@ -26,15 +31,18 @@ fn case_list(mentions: [Record], window: PivotWindow) -> List<Text> {
   }
 
   docket.sort(edit numbers)
+  marked = numbers.filter(each => each.is_sealed)
   var start = 0
   for index, number in numbers {
     if numbers.get(index + 1) is some(next) and next == number { continue }
 
     // A mark covers only the value that it's on, so one sealed mention has to seal the case.
-    group = numbers[start..index + 1]
-    shown = if group.any(each => each.is_sealed) { number.seal() } else { number.without_judges() }
+    // That includes the mentions that don't equal it, because one leaves out an office or a type.
+    is_sealed = marked.any(each => each.may_be_same_case(number))
+    shown = if is_sealed { number.seal() } else { number.without_judges() }
     text = docket.write(shown, Style { short_years: window })
-    lines.push("{text.pad_end(16)}{group.size.with_noun("record", "records")}")
+    count = index + 1 - start
+    lines.push("{text.pad_end(16)}{count.with_noun("record", "records")}")
     start = index + 1
   }
 
