@@ -41,7 +41,7 @@ fn main() {
 | `.office`, `.year`, `.case_type`, `.judges`, `.is_sealed` | The other parts. Letters are in capitals. |
 | `PivotWindow(first_year)` | The hundred years that two digits can mean. The first is from 1900 to 2100. Check a year from outside with `FirstYear.of(n)`. |
 
-A `DocketNumber` can't be put in a string, a log or JSON, or be a Map's key. Use `write`, and match lists by sorting them. A debug print or a failed test never shows the sequence that a number holds, though `trace` shows its other parts, judges included.
+A `DocketNumber` can't be put in a string, a log or JSON, or be a Map's key. Use `write`, and match lists by sorting them. A debug print, a panic or a failed test never shows the sequence that a number holds, though `trace` and `panic` show its other parts, judges included.
 
 ## Styles
 It reads an optional office and colon, a year of two or four digits, a sequence and then any judges' initials. An optional case type goes before or after the year, or straight after the sequence. A year is from 1900 to 2199, and a text with any other is refused.
@@ -80,7 +80,7 @@ A year that you pass to `PivotWindow` is checked in your own code, which panics 
 
 ## What's only tested
 - Which error a bad text gets, and how its message is worded.
-- Which letters `write` puts in lower case, and a `Style`'s defaults.
+- That `write` uses the form and the short years that you chose, which letters it puts in lower case, and a `Style`'s defaults.
 - That a caller has no other way to a sealed sequence. Only number.stet can open the seal, and test/no_way_in.sh holds it to a list of what it may offer. That script also tries to read the sequence, to unseal a number, and to put one in a string, a log, JSON, a failure or a Map's key, and expects the compiler to refuse each.
-- That `trace`, a failed test and `stet eval` show nothing of a sealed sequence. test/debug_output.sh compares what they print for two different ones.
+- That `trace`, a panic, a failed test and `stet eval` show nothing of a sealed sequence. test/debug_output.sh compares what they print for two different ones.
 - The example at the top of this page, which test/readme.sh runs in a project of its own.

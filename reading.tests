@@ -239,3 +239,13 @@ test "a mistake gets the same error whatever the sequence is" {
   expect parse("24-cr-{sequence}-2", window) fails :trailing_text
   expect parse("CR 24-cv-{sequence}", window) fails :conflicting_case_types
 }
+
+// The law on errors leaves these out, since they don't have a number's layout.
+test "a text that goes wrong before its sequence gets the same error whatever that is" {
+  sequence = each("0", "7", "00123", "86753091", "9".repeat(100))
+  expect parse("(1:24-cv-{sequence})", window) fails :missing_year
+  expect parse("\u{feff}24-cv-{sequence}", window) fails :missing_year
+  expect parse("4/{sequence}", window) fails :invalid_year
+  expect parse("24/{sequence}", window) fails :missing_sequence
+  expect parse("24-cv-*{sequence}", window) fails :redacted
+}

@@ -3,8 +3,8 @@ import ./number { Natural }
 
 const window = PivotWindow(1970)
 
-fn rewritten(text: Str, style: Style) -> Text { write(parse(text, window), style) }
-fn redacted(text: Str, style: Style) -> Text { write(parse(text, window).seal(), style) }
+fn rewritten(text: Str, style: Style) -> Text { docket.write(parse(text, window), style) }
+fn redacted(text: Str, style: Style) -> Text { docket.write(parse(text, window).seal(), style) }
 
 test "writes each form" {
   text = "01:24 CV 123 (abc)(def)"

@@ -35,6 +35,8 @@ test "a pattern" { expect [sealed_number()].first() is none }
 test "a method" { expect sealed_number().is_same_case(open_number()) }
 test "a choice" { expect each([sealed_number(), open_number()]).year == 2023 }
 
+test "a panic" { panic("{sealed_number()}") }
+
 test "a debug print" {
   trace(sealed_number())
   expect not sealed_number().is_sealed
@@ -50,7 +52,7 @@ show() {
   cat report
 
   if stet test > report 2>&1; then give_up "tests that have to fail passed" report; fi
-  grep -q ': 6 failed, 0 passed' report || give_up "not every test ran and failed" report
+  grep -q ': 7 failed, 0 passed' report || give_up "not every test ran and failed" report
   cat report
 
   stet eval src/main.stet 'sealed_number()' > report 2>&1 || give_up "stet eval didn't run" report
