@@ -1,7 +1,11 @@
 # Notes
 
 ## Open questions about the spec
-None.
+1. **Should a word that's neither a label nor a known case type be refused?** Today any such word before the sequence is the case type, so that each court's own codes work. That can break rules 3 and 4. `Claim No. 24-1-cv` equals `Claim No. 24-1-cr`. Maryland puts the judge first, and `JKB-24-123` differs from `RDB-24-123`. A sealed `Doe 24-123` is written `2024-doe-*****`. The alternative is a list of case types, from you or from the caller.
+2. **Should more case types count after the sequence?** Today only the civil and criminal ones do, as you decided, so the different cases `24-2345-MJ` and `24-2345-MC` are equal, and so are `24-1234 (ABC) (Civ.)` and `24-1234 (ABC) (Crim.)`. Each type that's added can no longer be a judge's initials there.
+3. **Should letters that touch the sequence be refused?** Today they're a judge, as `4:19cv123RH` needs. So `24-cv-123A` equals `24-cv-123B`, and both the mistyped `24-cv-12O` and the hand-masked `24-cv-12XXX` are read as case 12.
+4. **Should a text be refused if its last part could be the year?** Today the year comes first, as you decided. So Pennsylvania's `45 MAP 2024`, which is case 45, is written `2045-map-*****` when it's sealed, and the date `12 Jan 2024` passes for a number. Refusing those would also refuse a real `24 Civ. 2024`.
+5. **Should these common forms be read?** Today they're refused: `Civ. A. No. 24-123` and `C.A. No. 24-123`, a division's letters as in `Civil Action No. H-24-123`, a defendant's number as in `24-cr-123-2`, a judge such as `O'Brien` or `Muñoz`, a number in parentheses, and one after a file's byte order mark.
 
 ## Rules that must always hold
 1. A sealed case's sequence never shows up in anything that the package writes, errors included. A number with its sequence first is refused, unless that part can pass for a year.

@@ -64,9 +64,9 @@ A `Style` has three settings for writing:
 
 ## What's proved
 Most of these are in proved.stet, and grammar.stet defines a valid number.
-- **Parsing.** A text is accepted exactly when it's a valid number, and gives the parts that it spells. Typeset dashes and spaces count as plain ones, and a text with any other character that isn't ASCII, such as a full-width digit, is refused. Changing its judges or letter case, or adding zeros before its office or sequence, gives an equal number, unless the change adds, removes or replaces a word that's read as its case type.
+- **Parsing.** A text is accepted exactly when it's a valid number, and gives the parts that it spells. Typeset dashes and all white space count as hyphens and spaces, and a text with any other character that isn't ASCII, such as a full-width digit, is refused. Changing its judges or letter case, or adding zeros before its office or sequence, gives an equal number, unless the change adds, removes or replaces a word that's read as its case type.
 - **Years.** A two-digit year becomes the one year in your window that ends in those digits. A number is refused if the digits in its year's place can't pass for a year.
-- **Comparing.** Numbers are equal exactly when their office, year, case type and sequence are. Sealing one changes no comparison. A civil number never equals a criminal one, nor may they be the same case, whether the case type comes before the sequence or straight after it.
+- **Comparing.** Numbers are equal exactly when their office, year, case type and sequence are. Sealing one changes no comparison. A civil number never equals a criminal one, nor may they be the same case, whether the case type comes before the sequence or straight after it. A type after the sequence only counts if every word before the sequence is a label, so `Claim No. 24-1-cv` does equal `Claim No. 24-1-cr`.
 - **Sorting.** The result is in order, has the same numbers, and keeps each case's numbers together and in the order that they had.
 - **Writing.** An unsealed number reads back from every style with all its parts, judges included. If the style shortens years, that's with the same window.
 - **Redaction.** A sealed number is written the same whatever its sequence and judges are. It keeps its office, year and case type, `parse` refuses it, and its `sequence()` is none. It's still sealed after `without_judges` or `sort`.
@@ -79,8 +79,9 @@ The proofs stop at the package's calls. They can't show that grammar.stet matche
 A year that you pass to `PivotWindow` is checked in your own code, which panics if it's out of range. So are the digits that you pass to a window's `resolve`. `FirstYear.of(n)` and `TwoDigits.of(n)` return none instead.
 
 ## What's only tested
-- Which error a bad text gets, and how its message is worded.
+- Which error a bad text gets, and how its message is worded. For a text that goes wrong before its sequence, that the error doesn't depend on the sequence.
 - That `write` uses the form and the short years that you chose, which letters it puts in lower case, and a `Style`'s defaults.
 - That a caller has no other way to a sealed sequence. Only number.stet can open the seal, and test/no_way_in.sh holds it to a list of what it may offer. That script also tries to read the sequence, to unseal a number, and to put one in a string, a log, JSON, a failure or a Map's key, and expects the compiler to refuse each.
 - That `trace`, a panic, a failed test and `stet eval` show nothing of a sealed sequence. test/debug_output.sh compares what they print for two different ones.
+- That demo/main.stet redacts every record of a sealed case.
 - The example at the top of this page, which test/readme.sh runs in a project of its own.
