@@ -54,6 +54,13 @@ It reads an optional office and colon, a year of two or four digits, a sequence 
 
 **A case type after the sequence.** If a number names no case type before its sequence, and the first word after the sequence is CV, CIV, CIVIL, CR, CRIM or CRIMINAL, then that word is its case type and isn't a judge. Letter case and the punctuation around the word make no difference. Every other word after the sequence is a judge, so `24-1234-mj` equals `24-1234`, and `1:24-cv-123-CR` is a civil case with the judge CR. The rule has a limit: a judge CR, named first on a number with no case type, is read as a case type, and so is a judge CV.
 
+**Limits of reading.** Courts' own codes, and forms such as `C24-123RSM` and `2024AP123-CR`, have to be read. That has a price:
+- Any word before the sequence that isn't a label is the case type. So `Claim No. 24-1-cv` equals `Claim No. 24-1-cr`, `JKB-24-123` differs from `RDB-24-123`, and a sealed `Doe 24-123` is written `2024-doe-*****`.
+- Only a civil or criminal type counts after the sequence, and only as the first word there. So `24-2345-MJ` equals `24-2345-MC`, and `24-1234 (ABC) (Civ.)` equals `24-1234 (ABC) (Crim.)`.
+- Letters that touch the sequence are read like any word after it, usually as a judge. So `24-cv-123A` equals `24-cv-123B`, and both the mistyped `24-cv-12O` and the hand-masked `24-cv-12XXX` are case 12.
+- The year always comes first. So Pennsylvania's `45 MAP 2024`, which is case 45, is written `2045-map-*****` when it's sealed, and the date `12 Jan 2024` passes for a number.
+- `parse` refuses some common forms: `Civ. A. No. 24-123` and `C.A. No. 24-123`, a division's letters as in `Civil Action No. H-24-123`, a defendant's number as in `24-cr-123-2`, a judge such as `O'Brien` or `Muñoz`, a number in parentheses, and one after a file's byte order mark.
+
 A `Style` has three settings for writing:
 
 | Setting | Default | Others |

@@ -31,6 +31,25 @@ test "reads numbers whose case type comes first, or that have none" {
   expect parts("24-10123-mg") == "_ 2024 _ 10123 MG"
 }
 
+test "reads a court's own codes" {
+  expect parts("C24-123RSM") == "_ 2024 C 123 RSM"
+  expect parts("2024AP123-CR") == "_ 2024 AP 123 CR"
+}
+
+test "reading has the limits that README.md gives" {
+  expect parts("Claim No. 24-1-cv") == "_ 2024 CLAIM 1 CV"
+  expect parts("JKB-24-123") == "_ 2024 JKB 123"
+  expect parts("24-2345-MJ") == "_ 2024 _ 2345 MJ"
+  expect parts("24-1234 (ABC) (Civ.)") == "_ 2024 _ 1234 ABC,CIV"
+  expect parts("24-cv-12O") == "_ 2024 CV 12 O"
+  expect parts("45 MAP 2024") == "_ 2045 MAP 2024"
+  expect parse(
+    each("Civ. A. No. 24-123", "C.A. No. 24-123", "Civil Action No. H-24-123"),
+    window,
+  ) fails :conflicting_case_types
+  expect parse(each("24-cv-1 (O'Brien)", "24-cv-1 (Muñoz)"), window) fails :trailing_text
+}
+
 test "a civil and a criminal case differ when their types follow the sequence" {
   civil = parse("24-20123-CIV-ABC", window)
   criminal = parse("24-20123-CR-ABC", window)
