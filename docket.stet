@@ -13,6 +13,7 @@ import ./years
 
 pub type DocketNumber = number.DocketNumber
 pub type Natural = number.Natural
+pub type SealedCases = number.SealedCases
 
 pub type PivotWindow = years.PivotWindow
 pub type FirstYear = years.FirstYear

@@ -1,4 +1,4 @@
-// The structured docket number, and how two of them compare.
+// The structured docket number, how two of them compare, and the list of sealed cases.
 //
 // Only this module can look inside the seal around a sequence, so keep it small. It gives a sealed
 // sequence to no other code, not even the package's own writer. test/no_way_in.sh lists what it may
@@ -140,4 +140,57 @@ internal spec fn is_earlier(a: DocketNumber, b: DocketNumber) -> Bool {
   } else {
     a.true_sequence() < b.true_sequence()
   }
+}
+
+// A list of sealed cases. It covers every number that may be the same case as one on it.
+pub type SealedCases { hidden: Hidden<Index> }
+
+// A number that leaves out a part matches cases that have any. So each case is kept in four ways,
+// and no lookup has to search, however many cases share a year and a sequence.
+data Index {
+  bare: Set<Serial> = Set(),
+  with_office: Set<(Serial, Natural?)> = Set(),
+  with_type: Set<(Serial, Text?)> = Set(),
+  with_both: Set<(Serial, Natural?, Text?)> = Set(),
+}
+
+data Serial { year: Year, sequence: Natural }
+
+fn DocketNumber.serial(self) -> Serial { Serial { year: @year, sequence: @revealed() } }
+
+// The numbers may be sealed or not.
+pub fn SealedCases.new(numbers: [DocketNumber] = []) -> SealedCases {
+  var cases = SealedCases { hidden: Hidden(Index {}) }
+  for number in numbers { cases.add(number) }
+  cases
+}
+
+pub fn SealedCases.add(edit self, number: DocketNumber) {
+  edit index = reveal @hidden
+  serial = number.serial()
+  index.bare.put(serial)
+  index.with_office.put((serial, number.office))
+  index.with_type.put((serial, number.case_type))
+  index.with_both.put((serial, number.office, number.case_type))
+}
+
+// Says whether the number may be the same case as one on the list.
+pub fn SealedCases.covers(self, number: DocketNumber) -> Bool {
+  index = reveal @hidden
+  serial = number.serial()
+  match (number.office, number.case_type) {
+    (none, none) => index.bare.has(serial)
+    (some(office), none) =>
+      index.with_office.has((serial, office)) or index.with_office.has((serial, none))
+    (none, some(code)) => index.with_type.has((serial, code)) or index.with_type.has((serial, none))
+    (some(office), some(code)) => index.with_both.has((serial, office, code))
+      or index.with_both.has((serial, office, none))
+      or index.with_both.has((serial, none, code))
+      or index.with_both.has((serial, none, none))
+  }
+}
+
+// Returns the number sealed if the list covers it, and otherwise as it was.
+pub fn SealedCases.mark(self, number: DocketNumber) -> DocketNumber {
+  if @covers(number) { number.seal() } else { number }
 }

@@ -1,6 +1,7 @@
 #!/bin/sh
-# Checks what Stet's own tools show of a sealed number. They can print private fields, so only the
-# seal keeps the sequence from them. Each has to show the same for two very different sequences.
+# Checks what Stet's own tools show of a sealed number, or a list of sealed cases. They can print
+# private fields, so only the seal keeps the sequence from them. Each has to show the same for two
+# very different sequences.
 . test/caller.inc
 
 # Failures quote their line, so the sequence has a file of its own.
@@ -14,7 +15,7 @@ END
 }
 
 cat > src/main.stet <<'END'
-import courts/docket { DocketNumber }
+import courts/docket { DocketNumber, SealedCases }
 import ./filing { sealed_number }
 
 data Row { title: Text, number: DocketNumber? }
@@ -23,6 +24,7 @@ fn main() {
   trace(sealed_number())
   trace([sealed_number().without_judges()])
   trace(Row { title: "Doe", number: sealed_number() })
+  trace(SealedCases([sealed_number()]))
 }
 END
 
@@ -36,6 +38,7 @@ test "a method" { expect sealed_number().is_same_case(open_number()) }
 test "a choice" { expect each([sealed_number(), open_number()]).year == 2023 }
 
 test "a panic" { panic("{sealed_number()}") }
+test "a panic with a list" { panic("{SealedCases([sealed_number()])}") }
 
 test "a debug print" {
   trace(sealed_number())
@@ -49,10 +52,11 @@ show() {
 
   stet run > report 2>&1 || give_up "the debug prints didn't run" report
   [ "$(grep -c 'year: 2024' report)" = 3 ] || give_up "a debug print is missing" report
+  grep -q 'SealedCases {' report || give_up "the list's debug print is missing" report
   cat report
 
   if stet test > report 2>&1; then give_up "tests that have to fail passed" report; fi
-  grep -q ': 7 failed, 0 passed' report || give_up "not every test ran and failed" report
+  grep -q ': 8 failed, 0 passed' report || give_up "not every test ran and failed" report
   cat report
 
   stet eval src/main.stet 'sealed_number()' > report 2>&1 || give_up "stet eval didn't run" report

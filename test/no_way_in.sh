@@ -27,18 +27,24 @@ pub fn DocketNumber.without_judges(self) -> DocketNumber
 pub fn DocketNumber.is_same_case(self, other: DocketNumber) -> Bool
 pub fn DocketNumber.may_be_same_case(self, other: DocketNumber) -> Bool
 pub fn DocketNumber.comes_before(self, other: DocketNumber) -> Bool
+pub type SealedCases { hidden: Hidden<Index> }
+pub fn SealedCases.new(numbers: [DocketNumber] = []) -> SealedCases
+pub fn SealedCases.add(edit self, number: DocketNumber)
+pub fn SealedCases.covers(self, number: DocketNumber) -> Bool
+pub fn SealedCases.mark(self, number: DocketNumber) -> DocketNumber
 END
 
-# This drops the heading and the footer, private functions, clauses and comments.
+# This drops the heading and the footer, private functions and records, clauses and comments.
 (cd "$package" && stet doc number.stet) \
-  | sed -e 1d -e '/^`stet doc/d' -e '/^fn /d' -e 's/ proved require.*//' -e 's| *//.*||' -e '/^$/d' \
+  | sed -e 1d -e '/^`stet doc/d' -e '/^fn /d' -e '/^data .*}$/d' -e '/^data /,/^}/d' \
+    -e 's/ proved require.*//' -e 's| *//.*||' -e '/^$/d' \
   > offered
 diff allowed offered > report || give_up "what number.stet lets other code use has changed" report
 
 # Writes a caller that does $1 with a sealed number, after the declarations in $2.
 write_caller() {
   cat > src/main.stet <<END
-import courts/docket { DocketNumber, PivotWindow }
+import courts/docket { DocketNumber, PivotWindow, SealedCases }
 ${2:-}
 
 fn main() {
@@ -80,3 +86,9 @@ data Row { number: DocketNumber }
 Row is Json'
 refused unmet-trait 'fail Row { number }' 'data Row { number: DocketNumber }'
 refused unmet-trait '_ = Map.of_pairs([(number, 1)])'
+
+# Nor can it get a sequence back from a list of sealed cases.
+refused private-field '_ = SealedCases([number]).hidden'
+refused not-public '_ = number.serial()'
+refused not-printable 'Console.print("{SealedCases([number])}")'
+refused unmet-trait 'Console.print(json.encode(SealedCases([number])))' 'import json'
