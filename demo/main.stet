@@ -1,5 +1,5 @@
 // Lists the cases that some records mention, in order, however each record spells its number.
-import docket { DocketNumber, PivotWindow, Style }
+import docket { DocketNumber, PivotWindow, SealedCases, Style }
 
 data Record { number: Text, is_sealed: Bool = false }
 
@@ -14,7 +14,7 @@ const records: List<Record> = [
 ]
 
 fn case_list(mentions: [Record], window: PivotWindow) -> List<Text> {
-  var numbers = List<DocketNumber>(), lines = List<Text>()
+  var numbers = List<DocketNumber>(), sealed_cases = SealedCases(), lines = List<Text>()
   for index, record in mentions {
     number = docket.parse(record.number, window) catch problem {
       // Any other record might be of the same case, so none is safe to list.
@@ -27,19 +27,17 @@ fn case_list(mentions: [Record], window: PivotWindow) -> List<Text> {
       continue
     }
 
-    numbers.push(if record.is_sealed { number.seal() } else { take number })
+    if record.is_sealed { sealed_cases.add(number) }
+    numbers.push(number)
   }
 
   docket.sort(edit numbers)
-  marked = numbers.filter(each => each.is_sealed)
   var start = 0
   for index, number in numbers {
     if numbers.get(index + 1) is some(next) and next == number { continue }
 
-    // A mark covers only the value that it's on, so one sealed mention has to seal the case.
-    // That includes the mentions that don't equal it, because one leaves out an office or a type.
-    is_sealed = marked.any(each => each.may_be_same_case(number))
-    shown = if is_sealed { number.seal() } else { number.without_judges() }
+    // The list also covers a record that leaves out a sealed case's office or type.
+    shown = sealed_cases.mark(number).without_judges()
     text = docket.write(shown, Style { short_years: window })
     count = index + 1 - start
     lines.push("{text.pad_end(16)}{count.with_noun("record", "records")}")
