@@ -1,4 +1,4 @@
-// Parses, compares and writes court docket numbers, and redacts those of sealed cases.
+// Parses, compares, writes and finds court docket numbers, and redacts those of sealed cases.
 
 pub module
 
@@ -6,6 +6,8 @@ must be proved
 must not panic
 must terminate
 
+import ./context { Wanted }
+import ./mentions
 import ./number
 import ./reading
 import ./writing
@@ -48,4 +50,15 @@ pub fn sort(edit numbers: [DocketNumber]) {
   }
 
   numbers.sort_with((a, b) => a.comes_before(b))
+}
+
+// Returns the text with `*****` for the sequence of each mention that the list covers. Civil and
+// criminal cases are always wanted, and `other_types` names any more, such as "mj".
+pub fn redact(
+  text: Str,
+  window: PivotWindow,
+  cases: SealedCases,
+  other_types: [Text] = [],
+) -> Text {
+  mentions.redact(text, window, cases, Wanted(other_types))
 }

@@ -36,7 +36,7 @@ pub fn plain_capitals(text: Str) -> List<u8> {
   }
 }
 
-fn plain_capital(c: Char) -> u8 {
+pub fn plain_capital(c: Char) -> u8 {
   claim result == grammar.stands_for(Int(c))
 
   match c {

@@ -19,7 +19,7 @@ pub data Style {
 }
 
 // It has the same length for every sequence and style.
-const mask = "*****"
+pub const mask = "*****"
 
 pub fn write(number: DocketNumber, style: Style) -> Text {
   office = if number.office is some(office) { "{office}" } else { "" }

@@ -1,0 +1,101 @@
+// Reads the words beside a mention in running text, which may give it a case type or a label.
+
+import ./reading
+import ./words
+
+// The case types that a caller is looking for.
+pub type Wanted { codes: Set<Text> }
+
+// Civil and criminal are always wanted. The other names may be in either letter case.
+pub fn Wanted.new(names: [Text]) -> Wanted {
+  var codes = Set<Text>()
+  codes.add("CV")
+  codes.add("CR")
+  for name in names {
+    word = name.upper_ascii()
+    if word.bytes.all(c => words.letters.has(c))
+        and not word.is_empty()
+        and words.case_type_for(word) is some(code) {
+      codes.add(code)
+    }
+  }
+
+  Wanted { codes }
+}
+
+pub fn Wanted.has(self, code: Str) -> Bool { @codes.has(code) }
+
+// The case type that a word stands for, if it's wanted.
+fn Wanted.type_for(self, word: Str) -> Text? {
+  code = try words.case_type_for(word)
+  if @has(code) { code } else { none }
+}
+
+// In `plain` text, an underscore is an accented letter.
+const word_characters = ascii_set("ABCDEFGHIJKLMNOPQRSTUVWXYZ_")
+const skipped = ascii_set(" \t\n\u{b}\u{c}\r.-:#")
+
+// Puts a gap in ASCII capitals, as `parse` would. An accented letter stays part of its word, or
+// "Crémieux" would begin with the type CR, and a sealed civil case before it would be missed.
+fn plain(gap: Str) -> List<u8> {
+  gap.char_list().map(c => {
+    if is_accented(c) { '_' } else if c == '_' { '?' } else { reading.plain_capital(c) }
+  })
+}
+
+fn is_accented(c: Char) -> Bool {
+  match c {
+    '×' | '÷' => false
+    '\u{c0}'..='\u{24f}' | '\u{1e00}'..='\u{1eff}' => true   // Latin letters.
+    '\u{300}'..='\u{36f}' | '\u{fb00}'..='\u{fb06}' => true  // Combining accents and ligatures.
+    else => false
+  }
+}
+
+// What's just before the end of a gap: a word that isn't a label, and whether any label follows it.
+// The word is empty if something else comes first, and `rest` is all that's before it.
+data JustBefore { rest: [u8], word: Text, has_label: Bool }
+
+fn just_before(text: [u8]) -> JustBefore {
+  var rest = text, has_label = false
+  loop {
+    decreases rest.size
+
+    through_word = rest.trim_end_chars(skipped)
+    rest = through_word.trim_end_chars(word_characters)
+    word = through_word[rest.size..].utf8_lossy()
+    if rest.size == through_word.size or words.case_type_for(word) is not none {
+      return JustBefore { rest, word, has_label }
+    }
+
+    has_label = true
+  }
+}
+
+// What comes just before a mention on its line.
+pub data Lead { case_type: Text?, has_label: Bool }
+
+pub fn read_lead(gap: Str, wanted: Wanted) -> Lead {
+  (earlier, last_line) = gap.cut_last('\n')
+  line = plain(last_line else earlier)
+  before = just_before(line)
+  Lead { case_type: wanted.type_for(before.word), has_label: before.has_label }
+}
+
+// Says whether the gap before a year makes an office of the digits before it. That takes a colon
+// which touches the year, or which touches a wanted type just before the year.
+pub fn follows_office(gap: Str, wanted: Wanted) -> Bool {
+  if gap == ":" { return true }
+
+  capitals = plain(gap)
+  before = just_before(capitals)
+  before.rest == ":".bytes and wanted.type_for(before.word) is not none
+}
+
+// The civil or criminal type that a hyphen joins to the sequence before this gap.
+pub fn trailing_case_type(gap: Str) -> Text? {
+  capitals = plain(gap)
+  after_hyphen = try capitals.strip_prefix("-")
+  word = Text.of(after_hyphen.span(word_characters))
+  try words.trailing_case_type_for(word)
+}

@@ -1,0 +1,87 @@
+import ./docket { parse }
+
+const window = PivotWindow(1970)
+
+fn listing(texts: [Text]) -> SealedCases { SealedCases(texts.map(text => parse(text, window))) }
+
+const listed: List<Text> = ["1:24-cv-123", "2:23-mj-4567", "24-cr-45"]
+
+fn redacted(text: Str, other_types: [Text] = []) -> Text {
+  docket.redact(text, window, listing(listed), other_types)
+}
+
+// Says whether redacting masks each part of a text that's in brackets, and changes nothing else.
+fn masks(marked: Str, other_types: [Text] = []) -> Bool {
+  expected = marked.split('[').map(part => part.cut(']').1.map(rest => "*****{rest}") else part)
+  redacted(marked.replace("[", "").replace("]", ""), other_types) == expected.join("")
+}
+
+test "redacting masks a covered sequence with its zeros, and leaves all else" {
+  expect redacted("See No. 1:24-cv-00123-ABC (§ 2), and 98 Crim. 45.")
+    == "See No. 1:24-cv-*****-ABC (§ 2), and 98 Crim. 45."
+  expect redacted("") == "" and redacted("123") == "123" and redacted("24-123") == "24-*****"
+  expect masks("24-cv-[{"0".repeat(100)}123]")
+}
+
+test "a mention is two whole runs of digits that would be read as a year and a sequence" {
+  expect masks("2024CV[123]RH, 24 Civ. No. [123], 24 -- [123], 24 civil-CV.[123]")
+  expect masks("124-cv-123, 0024-cv-123, 24-cv-1234, 24-cv-9123, 1924-cv-123")
+  expect masks("24 123, 24.123, 24/123, 24 No. 123, 24:123, 24-cv-cr-123, 24-cv-(123)")
+  expect masks("24-cv-{"9".repeat(30)}, On 2024-01-15, pages 10-12, 24 of 30, No. 22-915, 21-mc-7")
+}
+
+test "the window says which year a mention has" {
+  expect docket.redact("24-cv-123, 2024-cv-123", PivotWindow(1900), listing(listed))
+    == "24-cv-123, 2024-cv-*****"
+}
+
+test "a mention may break across lines, and have typeset dashes and spaces" {
+  expect redacted("Motions, Criminal\n24-123 and 2:23-mj-\n04567")
+    == "Motions, Criminal\n24-***** and 2:23-mj-\n*****"
+  expect masks("1:24\u{2013}cv\u{2011}\r\n\u{c}[123]\r\n24\u{a0}Civ.\u{202f}[123]")
+}
+
+test "no character around a mention hides it" {
+  c = each("(", "x", "é", "_", "*", ":", "\u{0}", "\u{feff}", "\u{ff13}", "\u{b2}", "\u{1f512}")
+  expect masks("{c}{each("24-cv-", "1:24-cv-", "24-")}[123]{c}")
+}
+
+test "a mention that shares digits with another is still redacted" {
+  expect redacted("9:30 CV 24-777; 24 Cr. 45-2; 3:CV-05-1234")
+    == "9:30 CV 24-777; 24 Cr. *****-2; 3:CV-05-1234"
+  expect masks("24-24-[123], 30 CV 24-[123], 24-cr-[45]-24-[45]")
+}
+
+test "an office touches the year, or a wanted type just before the year" {
+  expect redacted("Count 2: 24-cv-123; 2:24-cv-123; 24-cv-1234")
+    == "Count 2: 24-cv-*****; 2:24-cv-123; 24-cv-1234"
+  expect masks("01:24-cv-[123], 11:24-cv-123, 2 :24-cv-[123], 2::24-cv-[123]")
+  expect masks("1:CV-24-[123], 2:CV-24-123, 2:Civil No. 24-123, 2: CV-24-[123], 2:No. 24-[123]")
+  expect masks("2:CV-\n24-123, 2:CV 1:24-[123]")
+  expect masks("3:MJ-23-[4567]") and masks("3:MJ-23-4567, 2:MJ-23-[4567]", ["mj"])
+}
+
+test "digits that are too large for an office don't hide a mention" {
+  expect masks("9223372036854775807:24-cv-123, 9223372036854775808:24-cv-[123]")
+}
+
+test "a case type is between the digits, or else just before them, or else after a hyphen" {
+  expect redacted("CR 24-123, 24-123-CR, Civil Action No. 24-123, in 24-123")
+    == "CR 24-123, 24-123-CR, Civil Action No. 24-*****, in 24-*****"
+  expect masks("CR 24-cv-[123]-CR, CV 24-[123]-CR, CR 24-123-CV, CR CV 24-[123]")
+  expect masks("Crim. Case No.: #1:24-123, CR24-123, 24-123\u{2013}crim.")
+  expect masks("CR, 24-[123], CR (24-[123]), CR\n24-[123], CR No.\n1:24-[123], CR in 24-[123]")
+  expect masks("24-[123] CR, 24-[123] (Crim.), 24-[123]CR, 24-[123]--CR, 24-[123]-ABC-CR")
+}
+
+test "any other type counts before a mention only if it's wanted, and never after it" {
+  expect masks("MC 24-[123], 24-[123]-MC, 24-mc-123")
+  expect masks("Mc 24-123, 24-[123]-MC", [each("mc", "MC")])
+  expect masks("No. 24-[123], m.c. 24-[123], é 24-[123], 24-[123]", ["No", "m.c.", "é", "_", ""])
+}
+
+test "part of a longer word isn't a case type" {
+  expect masks("24-[123]-CRB, 24-[123]-Crémieux, 24-[123]-Cr\u{301}, OCR 24-[123], Décr. 24-[123]")
+  expect masks("Paci\u{fb01}c 24-[123]", ["c"])
+  expect masks("§CR 24-123, _CR 24-123, 24-123-CR×, 24-123-CR”")
+}

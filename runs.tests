@@ -1,0 +1,11 @@
+fn shown(text: Str) -> Text { split(text).map(run => "{run.gap}[{run.digits}]").join("") }
+
+test "a text is cut into its runs of digits, and then one that has none" {
+  expect shown("") == "[]"
+  expect shown("007") == "[007][]"
+  expect shown("See No. 1:24-cv-00123-ABC.") == "See No. [1]:[24]-cv-[00123]-ABC.[]"
+}
+
+test "only ASCII digits make a run" {
+  expect shown("§24\u{2013}123\u{b2}\u{ff13}4") == "§[24]\u{2013}[123]\u{b2}\u{ff13}[4][]"
+}
