@@ -25,6 +25,7 @@ pub type Year = years.Year
 pub type ParseError = reading.ParseError
 pub type Style = writing.Style
 pub type Form = writing.Form
+pub type Found = mentions.Found
 
 // Reads a docket number in any of the styles that README.md lists. The window resolves a two-digit
 // year, and a four-digit one has to be from 1900 to 2199.
@@ -61,4 +62,15 @@ pub fn redact(
   other_types: [Text] = [],
 ) -> Text {
   mentions.redact(text, window, cases, Wanted(other_types))
+}
+
+// Returns the numbers that a text mentions, in its order and without judges. Those that the list
+// covers are sealed, and each of the others has a wanted case type or a label, such as "No.".
+pub fn find(
+  text: Str,
+  window: PivotWindow,
+  cases: SealedCases,
+  other_types: [Text] = [],
+) -> List<Found> {
+  mentions.find(text, window, cases, Wanted(other_types))
 }

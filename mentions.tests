@@ -85,3 +85,66 @@ test "part of a longer word isn't a case type" {
   expect masks("Paci\u{fb01}c 24-[123]", ["c"])
   expect masks("§CR 24-123, _CR 24-123, 24-123-CR×, 24-123-CR”")
 }
+
+// Writes each number that's found, with its line if that isn't the first.
+fn found(text: Str, other_types: [Text] = [], cases: [Text] = listed) -> Text {
+  docket.find(text, window, listing(cases), other_types)
+    .map(each => docket.write(each.number) + if each.line == 1 { "" } else { "@{each.line}" })
+    .join(" ")
+}
+
+test "finding gives numbers without judges, in order, and seals those that are covered" {
+  expect found("See No. 1:24-cv-00123-ABC (§ 2), and 98 Crim. 45.")
+    == "1:2024-cv-***** 1998-cr-00045"
+  expect found("Count 2: 24-cv-123; 2:24-cv-123; 24-cv-1234")
+    == "2024-cv-***** 2:2024-cv-00123 2024-cv-01234"
+  expect found("CR 24-123, 24-123-CR, Civil Action No. 24-123, in 24-123")
+    == "2024-cr-00123 2024-cr-00123 2024-cv-***** 2024-*****"
+  expect found("1:24-cv-7-ABC (DEF)") == "1:2024-cv-00007"
+  expect found(each("", "no digits", "24", "24-cv-*****")) == ""
+}
+
+test "a number is on the line of its year, and only a line feed ends a line" {
+  expect found("Motions, Criminal\n24-123 and 2:23-mj-\n04567") == "2024-*****@2 2:2023-mj-*****@2"
+  expect found("\n\n24\ncv\n7,\r\n24-cv-8\n") == "2024-cv-00007@3 2024-cv-00008@6"
+  expect found("CV{each("\r", "\u{b}", "\u{c}", "\u{85}", "\u{2028}")}24-7") == "2024-cv-00007"
+  expect found("No. 3:CV-\n24-mj-7, 1:CV-\n24-123") == "1:2024-*****@3"
+}
+
+test "a mention that isn't covered needs a wanted type or a label" {
+  text = "On 2024-01-15, pages 10-12, 24 of 30, No. 22-915, 21-mc-7"
+  expect redacted(text) == text
+  expect found(text) == "2022-00915"
+  expect found(text, [each("mc", "MC")]) == "2022-00915 2021-mc-00007"
+  expect found("Dkt. #: 1:21-mc-7, case.21-8") == "1:2021-mc-00007 2021-00008"
+  expect found("No.\n21-7, No, 21-7, piano 21-7, # 21-7, 21-No. 7, No. MC 21-7, CV 21-mc-7") == ""
+  expect found("No. 3:MC-21-7", ["mc"]) == "3:2021-mc-00007"
+}
+
+test "of two that share digits, finding gives a covered one, then one with no blank, then the earlier" {
+  expect found("9:30 CV 24-777; 24 Cr. 45-2; 3:CV-05-1234")
+    == "2024-cv-00777 2024-cr-***** 3:2005-cv-01234"
+  expect found("30-cv-24 Cr. 45") == "2024-cr-*****"
+  expect found("30\u{a0}CV-24-777") == "2024-cv-00777"
+  expect found("30-cv-24-777") == "2030-cv-00024"
+  expect found("30 CV 24 CV 777") == "2030-cv-00024"
+}
+
+test "an office is among a mention's digits" {
+  expect found("9:30 CV 1:24-cv-777") == "1:2024-cv-00777"
+  expect found("24-cv-123:24-cv-777") == "2024-cv-*****"
+  expect found("24-cv-123:CV-24-777") == "2024-cv-*****"
+  expect found("24-cv-123: 24-cv-777") == "2024-cv-***** 2024-cv-00777"
+}
+
+test "only a mention that could be found displaces another, even if it's displaced itself" {
+  expect found("10-24 cv 7") == "2024-cv-00007"
+  expect found("10-24-cv-7") == "2010-cv-00024"
+  expect found("21-cv-22-cv-23-cv-24") == "2021-cv-00022"
+  expect found("21-cv-22 cv 23-cv-24") == "2021-cv-00022 2023-cv-00024"
+}
+
+test "a covered sequence isn't shown as the year or the office of another covered mention" {
+  expect found("24 Cr. 45-2", cases: ["24-cr-45", "45-cr-2"]) == "2024-cr-*****"
+  expect found("24 Cr. 45:24-cr-45") == "2024-cr-*****"
+}
