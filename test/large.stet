@@ -1,5 +1,5 @@
 // Runs a large court's whole docket, and some very long texts, through the package.
-import docket { DocketNumber, PivotWindow, Style }
+import docket { DocketNumber, PivotWindow, SealedCases, Style }
 
 const window = PivotWindow(1970)
 const case_count = 100_000
@@ -31,8 +31,53 @@ fn reads_a_case_type_before_many_judges() -> Bool {
   docket.write(docket.parse(text, window)) == "2024-cr-00007{"-CV".repeat(200_000)}"
 }
 
+fn calendar_line(sequence: Str) -> Text { "Doe v. Roe, No. 1:24-cv-{sequence}, motion hearing\n" }
+
+fn redacts_a_large_calendar() -> Bool {
+  var cases = SealedCases(), text = "", expected = ""
+  for line in 1..=2 * case_count {
+    if line <= case_count { cases.add(docket.parse("1:24-cv-{line}", window)) }
+    text.add(calendar_line("{line}"))
+    expected.add(calendar_line(if line <= case_count { "*****" } else { "{line}" }))
+  }
+
+  found = docket.find(text, window, cases)
+  for index, each in found {
+    line = index + 1
+    sequence = if line <= case_count { "*****" } else { line.zero_pad(5) }
+    if each.line != line or docket.write(each.number) != "1:2024-cv-{sequence}" { return false }
+  }
+
+  found.size == 2 * case_count and docket.redact(text, window, cases) == expected
+}
+
+// Every case has the same year and sequence, and every mention is on one line.
+fn looks_up_near_misses() -> Bool {
+  var cases = SealedCases()
+  for office in 0..case_count { cases.add(docket.parse("{office}:24-cv-7", window)) }
+
+  text = "CR 24-7, {case_count}:24-7, ".repeat(case_count)
+  docket.redact(text, window, cases) == text and docket.find(text, window, cases).size == case_count
+}
+
+fn finds_in_long_texts() -> Bool {
+  cases = SealedCases([docket.parse("24-24", window)])
+  chain = "24{"-24".repeat(200_000)}"
+  lead = "1:CV{" No.".repeat(200_000)}24\u{2013}{" ".repeat(1_000_000)}"
+  spread = "{lead}{"0".repeat(1_000_000)}24"
+
+  docket.redact(chain, window, cases) == "24{"-*****".repeat(200_000)}"
+    and docket.find(chain, window, cases).size == 1
+    and docket.redact(spread, window, cases) == "{lead}*****"
+    and docket.find(spread, window, cases).map(each => docket.write(each.number))
+      == ["1:2024-cv-*****"]
+}
+
 fn main() {
   if not sorts_a_large_docket() { panic("a large docket came out wrong") }
   if not reads_a_long_text() { panic("a long text was misread") }
   if not reads_a_case_type_before_many_judges() { panic("a case type or a judge was misread") }
+  if not redacts_a_large_calendar() { panic("a large calendar came out wrong") }
+  if not looks_up_near_misses() { panic("a case that isn't on the list was covered") }
+  if not finds_in_long_texts() { panic("a mention in a long text was misread") }
 }
