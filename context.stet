@@ -1,10 +1,12 @@
 // Reads the words beside a mention in running text, which may give it a case type or a label.
 
+import ./grammar { is_code }
 import ./reading
 import ./words
 
 // The case types that a caller is looking for.
 pub type Wanted { codes: Set<Text> }
+  claim every code in @codes { is_code(code) }
 
 // Civil and criminal are always wanted. The other names may be in either letter case.
 pub fn Wanted.new(names: [Text]) -> Wanted {
@@ -27,6 +29,8 @@ pub fn Wanted.has(self, code: Str) -> Bool { @codes.has(code) }
 
 // The case type that a word stands for, if it's wanted.
 fn Wanted.type_for(self, word: Str) -> Text? {
+  claim if result is some(code) { is_code(code) }
+
   code = try words.case_type_for(word)
   if @has(code) { code } else { none }
 }
@@ -76,6 +80,8 @@ fn just_before(text: [u8]) -> JustBefore {
 pub data Lead { case_type: Text?, has_label: Bool }
 
 pub fn read_lead(gap: Str, wanted: Wanted) -> Lead {
+  claim if result.case_type is some(code) { is_code(code) }
+
   (earlier, last_line) = gap.cut_last('\n')
   line = plain(last_line else earlier)
   before = just_before(line)
@@ -94,6 +100,8 @@ pub fn follows_office(gap: Str, wanted: Wanted) -> Bool {
 
 // The civil or criminal type that a hyphen joins to the sequence before this gap.
 pub fn trailing_case_type(gap: Str) -> Text? {
+  claim if result is some(code) { is_code(code) }
+
   capitals = plain(gap)
   after_hyphen = try capitals.strip_prefix("-")
   word = Text.of(after_hyphen.span(word_characters))

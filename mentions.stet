@@ -83,19 +83,16 @@ fn candidates(
   cases: SealedCases,
   wanted: Wanted,
 ) -> List<Candidate> {
-  var all = List<Candidate>(), line = 1
+  var all = List<Candidate>()
   for at, run in text {
     if mention_at(text, at, window, wanted) is some(mention) {
       marked = cases.mark(mention.number)
       is_wanted = marked.case_type is some(code) and wanted.has(code)
       if marked.is_sealed or is_wanted or mention.has_label {
         has_blank = run.gap.chars.any(c => c.is_space())
-        all.push(Candidate { number: marked, line, at, has_blank })
+        all.push(Candidate { number: marked, line: text[at - 1].line, at, has_blank })
       }
     }
-
-    // The next mention's year is this run.
-    line += run.gap.bytes.count(c => c == '\n')
   }
 
   all

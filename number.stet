@@ -160,12 +160,27 @@ fn DocketNumber.serial(self) -> Serial { Serial { year: @year, sequence: @reveal
 
 // The numbers may be sealed or not.
 pub fn SealedCases.new(numbers: [DocketNumber] = []) -> SealedCases {
+  claim every other: DocketNumber {
+    result.covers(other) == any number in numbers { number.may_be_same_case(other) }
+  }
+
   var cases = SealedCases { hidden: Hidden(Index {}) }
-  for number in numbers { cases.add(number) }
+  for at, number in numbers {
+    invariant every other: DocketNumber {
+      cases.covers(other) == any added in numbers[..at] { added.may_be_same_case(other) }
+    }
+
+    cases.add(number)
+  }
+
   cases
 }
 
 pub fn SealedCases.add(edit self, number: DocketNumber) {
+  claim every other: DocketNumber {
+    @covers(other) == ((old self).covers(other) or number.may_be_same_case(other))
+  }
+
   edit index = reveal @hidden
   serial = number.serial()
   index.bare.put(serial)
@@ -192,5 +207,8 @@ pub fn SealedCases.covers(self, number: DocketNumber) -> Bool {
 
 // Returns the number sealed if the list covers it, and otherwise as it was.
 pub fn SealedCases.mark(self, number: DocketNumber) -> DocketNumber {
+  claim result.is_sealed == (number.is_sealed or @covers(number))
+  claim names_same_case(result, number) and result.judges == number.judges
+
   if @covers(number) { number.seal() } else { number }
 }

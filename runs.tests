@@ -9,3 +9,7 @@ test "a text is cut into its runs of digits, and then one that has none" {
 test "only ASCII digits make a run" {
   expect shown("§24\u{2013}123\u{b2}\u{ff13}4") == "§[24]\u{2013}[123]\u{b2}\u{ff13}[4][]"
 }
+
+test "each run has the line of its digits" {
+  expect split("1 2\n\n3\r4\n").map(run => run.line) == [1, 1, 3, 3, 4]
+}
