@@ -6,8 +6,7 @@ must be proved
 must not panic
 must terminate
 
-import ./context { Wanted }
-import ./mentions
+import ./mentions { Scan }
 import ./number
 import ./reading
 import ./writing
@@ -61,7 +60,7 @@ pub fn redact(
   cases: SealedCases,
   other_types: [Text] = [],
 ) -> Text {
-  mentions.redact(text, window, cases, Wanted(other_types))
+  Scan(text, window, cases, other_types).redact()
 }
 
 // Returns the numbers that a text mentions, in its order and without judges. Those that the list
@@ -72,5 +71,5 @@ pub fn find(
   cases: SealedCases,
   other_types: [Text] = [],
 ) -> List<Found> {
-  mentions.find(text, window, cases, Wanted(other_types))
+  Scan(text, window, cases, other_types).find()
 }

@@ -7,39 +7,43 @@ import ./runs { Run }
 import ./writing
 import ./years { PivotWindow }
 
-data Mention { number: DocketNumber, has_label: Bool }
+// A text, and what it's read with. A mention goes by the index of its sequence's run.
+pub data Scan { runs: List<Run>, window: PivotWindow, cases: read SealedCases, wanted: Wanted }
 
-// The mention whose sequence is the run at this index, if that run and the one before it would be
-// read as a year and a sequence.
-fn mention_at(text: [Run], at: Size, window: PivotWindow, wanted: Wanted) -> Mention? {
-  if at == 0 or at + 1 >= text.size { return none }
+pub fn Scan.new(text: Str, window: PivotWindow, cases: SealedCases, other_types: [Text]) -> Scan {
+  Scan { runs: runs.split(text), window, cases, wanted: Wanted(other_types) }
+}
 
-  year = text[at - 1]
-  capitals = reading.plain_capitals("{year.digits}{text[at].gap}{text[at].digits}")
-  bare = reading.read_number(capitals, window) catch _ { return none }
+pub data Mention { number: DocketNumber, has_label: Bool }
+
+// Returns none unless this run and the one before it would be read as a year and a sequence.
+pub fn Scan.mention_at(self, at: Size) -> Mention? {
+  if at == 0 or at + 1 >= @runs.size { return none }
+
+  year = @runs[at - 1]
+  capitals = reading.plain_capitals("{year.digits}{@runs[at].gap}{@runs[at].digits}")
+  bare = reading.read_number(capitals, @window) catch _ { return none }
 
   // Digits that are too large for an office mustn't hide the mention, so it then has none.
-  office: Natural? = if at >= 2 and context.follows_office(year.gap, wanted) {
-    text[at - 2].digits.bytes.parse_digits(10)
+  office: Natural? = if at >= 2 and context.follows_office(year.gap, @wanted) {
+    @runs[at - 2].digits.bytes.parse_digits(10)
   } else {
     none
   }
 
   is_after_office = office is not none and year.gap == ":"
-  lead = context.read_lead(if is_after_office { text[at - 2].gap } else { year.gap }, wanted)
-  case_type = bare.case_type else lead.case_type else context.trailing_case_type(text[at + 1].gap)
+  lead = context.read_lead(if is_after_office { @runs[at - 2].gap } else { year.gap }, @wanted)
+  case_type = bare.case_type else lead.case_type else context.trailing_case_type(@runs[at + 1].gap)
   Mention {
     number: number.from_parts(office, bare.year, case_type, try bare.sequence(), []),
     has_label: lead.has_label,
   }
 }
 
-pub fn redact(text: Str, window: PivotWindow, cases: SealedCases, wanted: Wanted) -> Text {
-  all_runs = runs.split(text)
+pub fn Scan.redact(self) -> Text {
   var redacted = ""
-  for at, run in all_runs {
-    is_covered =
-      mention_at(all_runs, at, window, wanted) is some(mention) and cases.covers(mention.number)
+  for at, run in @runs {
+    is_covered = @mention_at(at) is some(mention) and @cases.covers(mention.number)
     redacted.add(run.gap)
     redacted.add(if is_covered { writing.mask } else { run.digits })
   }
@@ -50,52 +54,44 @@ pub fn redact(text: Str, window: PivotWindow, cases: SealedCases, wanted: Wanted
 // A number that a text mentions, and the line that its year is on, counting from 1.
 pub data Found { number: DocketNumber, line: Int }
 
-pub fn find(text: Str, window: PivotWindow, cases: SealedCases, wanted: Wanted) -> List<Found> {
-  all = candidates(runs.split(text), window, cases, wanted)
+pub fn Scan.find(self) -> List<Found> {
+  all = @candidates()
   var found = List<Found>()
   for index, candidate in all {
-    // Only neighbors can share digits, since a run is the sequence of at most one mention.
-    if all.get(index - 1) is some(earlier)
-        and shares_digits(earlier, candidate)
-        and earlier_is_better(earlier, candidate) {
-      continue
-    }
-
-    if all.get(index + 1) is some(later)
-        and shares_digits(candidate, later)
-        and not earlier_is_better(candidate, later) {
-      continue
-    }
-
+    if is_displaced(all, index) { continue }
     found.push(Found { number: candidate.number, line: candidate.line })
   }
 
   found
 }
 
-// A mention that's found unless a better one shares its digits. Its number is sealed if it's
-// covered, and `at` is the index of its sequence's run.
+// A mention that's found unless a better one shares its digits. It's sealed if it's covered.
 data Candidate { number: DocketNumber, line: Int, at: Size, has_blank: Bool }
 
-fn candidates(
-  text: [Run],
-  window: PivotWindow,
-  cases: SealedCases,
-  wanted: Wanted,
-) -> List<Candidate> {
+fn Scan.candidates(self) -> List<Candidate> {
   var all = List<Candidate>()
-  for at, run in text {
-    if mention_at(text, at, window, wanted) is some(mention) {
-      marked = cases.mark(mention.number)
-      is_wanted = marked.case_type is some(code) and wanted.has(code)
-      if marked.is_sealed or is_wanted or mention.has_label {
-        has_blank = run.gap.chars.any(c => c.is_space())
-        all.push(Candidate { number: marked, line: text[at - 1].line, at, has_blank })
-      }
+  for at, run in @runs {
+    mention = @mention_at(at) else continue
+    marked = @cases.mark(mention.number)
+    is_wanted = marked.case_type is some(code) and @wanted.has(code)
+    if marked.is_sealed or is_wanted or mention.has_label {
+      has_blank = run.gap.chars.any(c => c.is_space())
+      all.push(Candidate { number: marked, line: @runs[at - 1].line, at, has_blank })
     }
   }
 
   all
+}
+
+// A mention has at most three runs, so only the nearest two on each side can share one with it.
+fn is_displaced(all: [Candidate], index: Size) -> Bool {
+  proved require index < all.size
+
+  own = all[index]
+  before = all[..index].last_items(2)
+  after = all[index + 1..].first_items(2)
+  before.any(earlier => shares_digits(earlier, own) and earlier_is_better(earlier, own))
+    or after.any(later => shares_digits(own, later) and not earlier_is_better(own, later))
 }
 
 // Says whether the earlier one's sequence is the later one's year or office.
