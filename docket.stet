@@ -60,6 +60,9 @@ pub fn redact(
   cases: SealedCases,
   other_types: [Text] = [],
 ) -> Text {
+  spec scan = Scan(text, window, cases, other_types)
+  claim result == scan.masked(scan.runs.size)
+
   Scan(text, window, cases, other_types).redact()
 }
 
@@ -71,5 +74,17 @@ pub fn find(
   cases: SealedCases,
   other_types: [Text] = [],
 ) -> List<Found> {
+  spec scan = Scan(text, window, cases, other_types)
+  claim every each in result { each.number.is_sealed == cases.covers(each.number) }
+  claim every each in result {
+    any at in 0..scan.runs.size { scan.gives(at, each.number) and not scan.would_leak(at) }
+  }
+
+  claim every at in 0..scan.runs.size {
+    if scan.is_covered_at(at) and not scan.would_leak(at) {
+      any each in result { scan.gives(at, each.number) }
+    }
+  }
+
   Scan(text, window, cases, other_types).find()
 }

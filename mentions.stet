@@ -1,6 +1,7 @@
 // Finds the docket numbers that running text mentions, and redacts those of sealed cases.
 
 import ./context { Wanted }
+import ./grammar { value }
 import ./number { DocketNumber, Natural, SealedCases }
 import ./reading
 import ./runs { Run }
@@ -11,6 +12,9 @@ import ./years { PivotWindow }
 pub data Scan { runs: List<Run>, window: PivotWindow, cases: read SealedCases, wanted: Wanted }
 
 pub fn Scan.new(text: Str, window: PivotWindow, cases: SealedCases, other_types: [Text]) -> Scan {
+  claim result.runs == runs.split(text)
+  claim result.window == window and identical(result.cases, cases)
+
   Scan { runs: runs.split(text), window, cases, wanted: Wanted(other_types) }
 }
 
@@ -18,6 +22,14 @@ pub data Mention { number: DocketNumber, has_label: Bool }
 
 // Returns none unless this run and the one before it would be read as a year and a sequence.
 pub fn Scan.mention_at(self, at: Size) -> Mention? {
+  claim if result is some(mention) {
+    0 < at < @runs.size - 1 and not mention.number.is_sealed and mention.number.judges.is_empty()
+  }
+
+  claim if result is some(mention) and mention.number.office is some(office) {
+    at >= 2 and office == value(@runs[at - 2].digits)
+  }
+
   if at == 0 or at + 1 >= @runs.size { return none }
 
   year = @runs[at - 1]
@@ -40,9 +52,27 @@ pub fn Scan.mention_at(self, at: Size) -> Mention? {
   }
 }
 
+// This run is the sequence of a mention that the list covers.
+pub spec fn Scan.is_covered_at(self, at: Int) -> Bool {
+  0 <= at < @runs.size and @mention_at(at) is some(mention) and @cases.covers(mention.number)
+}
+
+// The text of the first runs, with five stars for each covered sequence.
+pub spec fn Scan.masked(self, count: Int) -> [u8] {
+  decreases count
+
+  run = @runs.get(count - 1) else return []
+  shown = if @is_covered_at(count - 1) { "*****".bytes } else { run.digits.bytes }
+  @masked(count - 1) + run.gap.bytes + shown
+}
+
 pub fn Scan.redact(self) -> Text {
+  claim result == @masked(@runs.size)
+
   var redacted = ""
   for at, run in @runs {
+    invariant redacted == @masked(at)
+
     is_covered = @mention_at(at) is some(mention) and @cases.covers(mention.number)
     redacted.add(run.gap)
     redacted.add(if is_covered { writing.mask } else { run.digits })
@@ -54,11 +84,47 @@ pub fn Scan.redact(self) -> Text {
 // A number that a text mentions, and the line that its year is on, counting from 1.
 pub data Found { number: DocketNumber, line: Int }
 
+// The number is that of the mention at this run, without judges, and is sealed just if it's
+// covered.
+pub spec fn Scan.gives(self, at: Size, number: DocketNumber) -> Bool {
+  @mention_at(at) is some(mention)
+    and number == mention.number
+    and number.judges.is_empty()
+    and number.is_sealed == @is_covered_at(at)
+}
+
+// The mention at this run has a covered sequence for its year or its office.
+pub spec fn Scan.would_leak(self, at: Size) -> Bool {
+  @mention_at(at) is some(mention)
+    and (@is_covered_at(at - 1) or (mention.number.office is not none and @is_covered_at(at - 2)))
+}
+
 pub fn Scan.find(self) -> List<Found> {
+  claim every each in result {
+    any at in 0..@runs.size { @gives(at, each.number) and not @would_leak(at) }
+  }
+
+  claim every at in 0..@runs.size {
+    if @is_covered_at(at) and not @would_leak(at) {
+      any each in result { @gives(at, each.number) }
+    }
+  }
+
   all = @candidates()
   var found = List<Found>()
   for index, candidate in all {
+    invariant every each in found {
+      any at in 0..@runs.size { @gives(at, each.number) and not @would_leak(at) }
+    }
+
+    invariant every done in all[..index] {
+      if @is_covered_at(done.at) and not @would_leak(done.at) {
+        any each in found { @gives(done.at, each.number) }
+      }
+    }
+
     if is_displaced(all, index) { continue }
+    prove not @would_leak(candidate.at)
     found.push(Found { number: candidate.number, line: candidate.line })
   }
 
@@ -68,9 +134,26 @@ pub fn Scan.find(self) -> List<Found> {
 // A mention that's found unless a better one shares its digits. It's sealed if it's covered.
 data Candidate { number: DocketNumber, line: Int, at: Size, has_blank: Bool }
 
+// They're mentions among the first runs, in order, and no covered one is missing.
+spec fn Scan.are_candidates(self, all: [Candidate], count: Int) -> Bool {
+  (every each in all { each.at < count and @gives(each.at, each.number) })
+    and (every later in 0..all.size {
+      every earlier in 0..later { all[earlier].at < all[later].at }
+    })
+    and (every at in 0..count {
+      if @is_covered_at(at) {
+        any each in all { each.at == at }
+      }
+    })
+}
+
 fn Scan.candidates(self) -> List<Candidate> {
+  claim @are_candidates(result, @runs.size)
+
   var all = List<Candidate>()
   for at, run in @runs {
+    invariant @are_candidates(all, at)
+
     mention = @mention_at(at) else continue
     marked = @cases.mark(mention.number)
     is_wanted = marked.case_type is some(code) and @wanted.has(code)

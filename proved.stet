@@ -3,7 +3,8 @@
 import ./docket { Style, parse, write }
 import ./grammar { Spelling, is_suffix, plain_text, spells, value }
 import ./layout
-import ./number { DocketNumber }
+import ./mentions { Scan }
+import ./number { DocketNumber, SealedCases }
 import ./reading
 import ./round_trip
 import ./words { words_in }
@@ -238,4 +239,44 @@ pub proof fn redacted_numbers_are_refused(number: DocketNumber, style: Style, wi
   // The text ends in a star, and no spelling does.
   capitals = reading.plain_capitals(write(number, style))
   prove capitals[capitals.size - 1] == '*'
+}
+
+// Two runs of digits are a mention exactly when `parse` reads them, with the gap between them. So
+// nothing around them can hide it, or change its year, its sequence or a case type in that gap.
+pub proof fn mentions_are_what_parse_reads(scan: Scan, at: Size, stretch: Str) {
+  require 0 < at < scan.runs.size - 1
+  require stretch
+    == scan.runs[at - 1].digits.bytes + scan.runs[at].gap.bytes + scan.runs[at].digits.bytes
+  claim if scan.mention_at(at) returns found {
+    (found is not none) == (parse(stretch, scan.window) returns _)
+  }
+
+  claim if scan.mention_at(at) is some(mention) {
+    parse(stretch, scan.window) returns bare
+      and mention.number.year == bare.year
+      and mention.number.true_sequence() == bare.true_sequence()
+      and (bare.case_type is none or mention.number.case_type == bare.case_type)
+  }
+}
+
+// No misread word can get a listed case published, if its type is between its year and its
+// sequence. If it's listed with an office, the digits before its year have to be that office.
+pub proof fn a_listed_case_is_never_missed(
+  scan: Scan,
+  at: Size,
+  stretch: Str,
+  listed: [DocketNumber],
+  case: DocketNumber,
+) {
+  require 0 < at < scan.runs.size - 1
+  require stretch
+    == scan.runs[at - 1].digits.bytes + scan.runs[at].gap.bytes + scan.runs[at].digits.bytes
+  require identical(scan.cases, SealedCases(listed)), listed.has(case)
+  require parse(stretch, scan.window) returns bare
+    and bare.case_type is not none
+    and bare.may_be_same_case(case)
+  require case.office is none or at < 2 or case.office == value(scan.runs[at - 2].digits)
+  claim if scan.mention_at(at) returns _ { scan.is_covered_at(at) }
+
+  mentions_are_what_parse_reads(scan, at, stretch)
 }
