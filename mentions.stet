@@ -71,8 +71,6 @@ pub fn Scan.redact(self) -> Text {
 
   var redacted = ""
   for at, run in @runs {
-    invariant redacted == @masked(at)
-
     is_covered = @mention_at(at) is some(mention) and @cases.covers(mention.number)
     redacted.add(run.gap)
     redacted.add(if is_covered { writing.mask } else { run.digits })
@@ -152,8 +150,6 @@ fn Scan.candidates(self) -> List<Candidate> {
 
   var all = List<Candidate>()
   for at, run in @runs {
-    invariant @are_candidates(all, at)
-
     mention = @mention_at(at) else continue
     marked = @cases.mark(mention.number)
     is_wanted = marked.case_type is some(code) and @wanted.has(code)

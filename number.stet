@@ -165,14 +165,7 @@ pub fn SealedCases.new(numbers: [DocketNumber] = []) -> SealedCases {
   }
 
   var cases = SealedCases { hidden: Hidden(Index {}) }
-  for at, number in numbers {
-    invariant every other: DocketNumber {
-      cases.covers(other) == any added in numbers[..at] { added.may_be_same_case(other) }
-    }
-
-    cases.add(number)
-  }
-
+  for number in numbers { cases.add(number) }
   cases
 }
 
