@@ -3,9 +3,10 @@
 ## Open questions about the spec
 1. **Which of two covered mentions should finding give, if they share digits?** The ticket prefers one with no blank. But with both `24-cr-45` and `45-cr-2` on the list, `24 Cr. 45-2` would then give `2045-cr-*****`, whose year is the first one's sequence. Rule 8 comes first, so today the earlier is always given. The alternative is to give neither.
 2. **Should the type that an office touches have to be on the year's line?** The ticket says "on its line" of a mention's type and label, but not of its office. So today `3:CV-` at the end of one line, and `24-123` on the next, is office 3 with no case type. The alternative is no office, which more of the list would cover.
+3. **Should a covered sequence be able to serve as the next mention's year?** By the ticket's rules it does. That mention is never found, but it can be masked, or displace a third, as in README.md's `24-cr-45-24-cv-7`. Someone who studies the results could then tell that the sequence can pass for a year, and so has two or four digits. The alternative is that such a pair is no mention, which could leave a covered sequence unmasked.
 
 ## Rules that must always hold
-1. A sealed case's sequence never shows up in anything that the package writes, errors included. A number with its sequence first is refused, unless that part can pass for a year.
+1. A sealed case's sequence never shows up in anything that the package writes, errors included. A number with its sequence first is refused, unless that part can pass for a year. In running text, this covers what's read as a covered mention.
 2. Sealing a number doesn't change what it matches, or where it sorts.
 3. Judge suffixes, letter case and leading zeros never make one case look like two. A word that README.md's rule reads as a case type isn't a judge.
 4. Two different cases are never taken for one, within the limits on reading that README.md gives. A civil number never equals a criminal one. That covers a case type before the sequence, and one straight after it only where no type comes before it.

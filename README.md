@@ -1,6 +1,6 @@
 # docket
 
-A Stet package that parses, compares, sorts and writes court docket numbers. The numbers of sealed cases compare as usual, but are only ever written in redacted form.
+A Stet package that parses, compares, sorts and writes court docket numbers, and finds and redacts them in running text. The numbers of sealed cases compare as usual, but are only ever written in redacted form.
 
 Add it to your project with `stet add PATH/TO/THIS/FOLDER courts/docket`, and then:
 
@@ -21,9 +21,9 @@ fn main() {
 }
 ```
 
-**Sealing marks one value, and not the case.** Above, `filing` would still be written in full. So would `24-cv-123`, which has no office and so doesn't even equal it. Seal every number for which `may_be_same_case` matches a sealed one, and publish nothing if a sealed case's text is refused. demo/main.stet does both while it merges some records into a sorted list of cases.
+**Sealing marks one value, and not the case.** Above, `filing` would still be written in full. So would `24-cv-123`, which has no office and so doesn't even equal it. Put the sealed cases on a `SealedCases` list, `mark` every number with it, and publish nothing if a sealed case's text is refused. demo/main.stet does both while it merges some records into a sorted list of cases.
 
-**Comparing can give a sealed sequence away.** A sealed number may be compared with any number. So someone who can try guesses can find its sequence, and its neighbors in a sorted list show what it lies between.
+**Comparing can give a sealed sequence away.** A sealed number may be compared with any number. So someone who can try guesses, on it or on a list of sealed cases, can find its sequence, and its neighbors in a sorted list show what it lies between.
 
 **Numbers with the sequence first aren't supported,** such as the Tax Court's `5678-24` or New Jersey's `L-1234-24`. Those two are refused. But one whose first part can pass for a year, such as `2024-24`, is read year first, so its redacted form, `2024-*****`, shows that part. Any two digits can pass for a year, and so can any four from 1900 to 2199.
 
@@ -31,6 +31,11 @@ fn main() {
 |-|-|
 | `docket.parse(text, window)` | Returns a `DocketNumber`, or fails with a `ParseError`, which repeats none of the text. |
 | `docket.write(number, style)` | Returns its text. A sealed number has `*****` for its sequence, and no judges. |
+| `docket.redact(text, window, cases, other_types)` | Returns the text with `*****` for the sequence of each mention that the list covers. |
+| `docket.find(text, window, cases, other_types)` | Returns a `Found` for each number that the text mentions, with its `number` and its `line`. |
+| `SealedCases(numbers)`, `cases.add(number)` | Makes a list of sealed cases, or adds to it. The numbers may be sealed or not, and the list never gives out a sequence. |
+| `cases.covers(number)` | Says whether the number may be the same case as one on the list. |
+| `cases.mark(number)` | Returns the number sealed if it's covered, and otherwise as it was. |
 | `docket.sort(edit numbers)` | Sorts by office, year, case type and sequence. A missing part comes first, and ties keep their order. |
 | `a == b`, `a.is_same_case(b)` | Says whether the office, year, case type and sequence all match. |
 | `a.may_be_same_case(b)` | The same, except that a missing office or case type matches any. |
@@ -42,6 +47,40 @@ fn main() {
 | `PivotWindow(first_year)` | The hundred years that two digits can mean. The first is from 1900 to 2100. Check a year from outside with `FirstYear.of(n)`. |
 
 A `DocketNumber` can't be put in a string, a log or JSON, or be a Map's key. Use `write`, and match lists by sorting them. A debug print, a panic or a failed test never shows the sequence that a number holds, though `trace` and `panic` show its other parts, judges included.
+
+## Finding and redacting
+```stet
+import courts/docket { PivotWindow, SealedCases }
+
+fn main() {
+  window = PivotWindow(1970)
+  cases = SealedCases([docket.parse("1:24-cv-123", window)])
+  text = "See 24-cv-00123-ABC, and 21-mc-7."
+
+  Console.print(docket.redact(text, window, cases, ["mc"])) // See 24-cv-*****-ABC, and 21-mc-7.
+
+  found = docket.find(text, window, cases, ["mc"])
+  Console.print(found.map(each => docket.write(each.number)).join(" ")) // 2024-cv-***** 2021-mc-00007
+  Console.print("{found.map(each => each.line)}")                       // [1, 1]
+}
+```
+
+Both take any text, and neither fails. The *wanted* case types are civil, criminal and any `other_types` that you name, in either letter case. Time grows with the size of the text plus that of the list.
+
+**A mention** is two whole runs of digits that `parse` would read, with what's between them, as a year and a sequence. It may break across lines, and no character around it hides it.
+- Its office is digits and a colon that touch its year, or touch a wanted type just before its year, as in `3:CV-05-1234`.
+- Its case type is the one between its year and its sequence. Failing that, it's a wanted type just before it on its line, and then a civil or criminal type that a hyphen joins to its sequence. Otherwise it has none.
+- "Just before" skips blanks, periods, hyphens, colons, `#`, labels and the mention's office.
+
+**Redacting** replaces the sequence of each covered mention, leading zeros included. All else stays byte for byte, even judges' initials, which `write` would leave out.
+
+**Finding** gives numbers without judges, in the text's order, with repeats. Each has the line that its year is on, and lines count from 1 and end at line feeds. It gives each covered mention, sealed, and each other one that has a wanted type, or a label just before it on its line. But it leaves out any of those that shares digits with a better one, as in `9:30 CV 24-777`. A covered one is better, then one with no blank between its year and its sequence, then the earlier. Of two covered ones it's always the earlier, since the later would show the earlier's sequence.
+
+**Limits.** Read a redacted text before you publish it.
+- **Shorthand isn't a mention.** In `24-cv-122, -123`, the `123` is neither found nor redacted. Nor is a number that `parse` wouldn't read from its year to its sequence, such as `24/123`, or one that a page's header or a line's number breaks in two.
+- **A nearby word or number can be misread.** With `1:24-cv-123` on the list, `Criminal 24-123` and `9:24-cv-123` are other cases, even if that word was a heading and that digit an item's number. So they aren't redacted. It can go the other way too: with `24-cr-45` on the list, `pages 24-45` is.
+- **A covered sequence can be read as the year of the next mention,** which hints at it. With `24-cr-45` on the list, `24-cr-45-24-cv-7` has the mention `45-24`, so `24-cv-7` isn't found. It would be after a sequence that couldn't pass for a year.
+- **A found number may have fewer parts than `parse` would give.** `No. 24-7 (Crim.)` has no case type here.
 
 ## Styles
 It reads an optional office and colon, a year of two or four digits, a sequence and then any judges' initials. An optional case type goes before or after the year, or straight after the sequence. A year is from 1900 to 2199, and a text with any other is refused.
@@ -70,13 +109,17 @@ A `Style` has three settings for writing:
 | `min_digits` | 5 | How many digits the sequence is padded to, up to 255. |
 
 ## What's proved
-Most of these are in proved.stet, and grammar.stet defines a valid number.
+Most of these are in proved.stet, grammar.stet defines a valid number, and mentions.stet has the terms for running text.
 - **Parsing.** A text is accepted exactly when it's a valid number, and gives the parts that it spells. Typeset dashes and all white space count as hyphens and spaces, and a text with any other character that isn't ASCII, such as a full-width digit, is refused. Changing its judges or letter case, or adding zeros before its office or sequence, gives an equal number, unless the change adds, removes or replaces a word that's read as its case type.
 - **Years.** A two-digit year becomes the one year in your window that ends in those digits. A number is refused if the digits in its year's place can't pass for a year.
-- **Comparing.** Numbers are equal exactly when their office, year, case type and sequence are. Sealing one changes no comparison. A civil number never equals a criminal one, nor may they be the same case, whether the case type comes before the sequence or straight after it. A type after the sequence only counts if every word before the sequence is a label, so `Claim No. 24-1-cv` does equal `Claim No. 24-1-cr`.
+- **Comparing.** Numbers are equal exactly when their office, year, case type and sequence are. Sealing one changes no comparison. A civil number never equals a criminal one, nor may they be the same case, whether the case type comes before the sequence or straight after it. A type after the sequence only counts where no type comes before it, and any word there but a label is a type, so `Claim No. 24-1-cv` does equal `Claim No. 24-1-cr`.
 - **Sorting.** The result is in order, has the same numbers, and keeps each case's numbers together and in the order that they had.
 - **Writing.** An unsealed number reads back from every style with all its parts, judges included. If the style shortens years, that's with the same window.
 - **Redaction.** A sealed number is written the same whatever its sequence and judges are. It keeps its office, year and case type, `parse` refuses it, and its `sequence()` is none. It's still sealed after `without_judges` or `sort`.
+- **The list.** It covers exactly the numbers that may be the same case as one that it was given. Marking seals those, and changes nothing else.
+- **Mentions.** Two neighboring runs of digits are a mention exactly when `parse` reads them, and it has the year, the sequence and any case type that `parse` gives. A listed case is always covered where its type stands between its year and its sequence, and either it's listed without an office or the last digits before its year are that office. Reading an office or a type from beside a mention is otherwise only tested.
+- **Redacting.** The result is the text with five stars for each covered mention's sequence, and no other change.
+- **Finding.** Each number is that of a mention, has no judges, and is sealed exactly when it's covered. None takes its year or its office from a covered mention's sequence. Every covered mention is found, unless it would do that.
 - **Errors.** If a text has a number's layout as far as its sequence, it gets the same error whatever that sequence is, unless the sequence is too large for an Int. The types ensure that an error holds nothing of its input.
 - **Crashes.** No call panics or runs forever. That doesn't cover running out of memory.
 
@@ -88,7 +131,9 @@ A year that you pass to `PivotWindow` is checked in your own code, which panics 
 ## What's only tested
 - Which error a bad text gets, and how its message is worded. For a text that goes wrong before its sequence, that the error doesn't depend on the sequence.
 - That `write` uses the form and the short years that you chose, which letters it puts in lower case, and a `Style`'s defaults.
-- That a caller has no other way to a sealed sequence. Only number.stet can open the seal, and test/no_way_in.sh holds it to a list of what it may offer. That script also tries to read the sequence, to unseal a number, and to put one in a string, a log, JSON, a failure or a Map's key, and expects the compiler to refuse each.
+- That a caller has no other way to a sealed sequence. Only number.stet can open the seal, and test/no_way_in.sh holds it to a list of what it may offer. That script also tries to read the sequence, to unseal a number, and to put one in a string, a log, JSON, a failure or a Map's key, and to read or print a list of sealed cases, and expects the compiler to refuse each.
 - That `trace`, a panic, a failed test and `stet eval` show nothing of a sealed sequence. test/debug_output.sh compares what they print for two different ones.
+- Which office, case type and label a mention gets from the text beside it. Which uncovered mentions are found, and the order, the repeats and the lines of what's found. tests/model.tests compares these with a slow model.
+- The time that finding and redacting take. test/large.stet runs 200,000 lines against 100,000 cases.
 - That demo/main.stet redacts every record of a sealed case.
-- The example at the top of this page, which test/readme.sh runs in a project of its own.
+- The examples on this page, which test/readme.sh runs in a project of its own.

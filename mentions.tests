@@ -148,3 +148,11 @@ test "a covered sequence isn't shown as the year or the office of another covere
   expect found("24 Cr. 45-2", cases: ["24-cr-45", "45-cr-2"]) == "2024-cr-*****"
   expect found("24 Cr. 45:24-cr-45") == "2024-cr-*****"
 }
+
+test "finding and redacting have the limits that README.md gives" {
+  expect masks("24-cv-122, -123; 24/123; Criminal 24-123; 9:24-cv-123; pages 24-[45]")
+  expect found("24-cv-122, -123") == "2024-cv-00122"
+  expect found("No. 24-7 (Crim.)") == "2024-00007"
+  expect found("24-cr-45-24-cv-7") == "2024-cr-*****"
+  expect found("24-cv-123-24-cv-7") == "2024-cv-***** 2024-cv-00007"
+}
