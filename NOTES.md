@@ -1,9 +1,8 @@
 # Notes
 
 ## Open questions about the spec
-1. **Which of two covered mentions should finding give, if they share digits?** The ticket prefers one with no blank. But with both `24-cr-45` and `45-cr-2` on the list, `24 Cr. 45-2` would then give `2045-cr-*****`, whose year is the first one's sequence. Rule 8 comes first, so today the earlier is always given. The alternative is to give neither.
-2. **Should the type that an office touches have to be on the year's line?** The ticket says "on its line" of a mention's type and label, but not of its office. So today `3:CV-` at the end of one line, and `24-123` on the next, is office 3 with no case type. The alternative is no office, which more of the list would cover.
-3. **Should a covered sequence be able to serve as the next mention's year?** By the ticket's rules it does. That mention is never found, but it can be masked, or displace a third, as in README.md's `24-cr-45-24-cv-7`. Someone who studies the results could then tell that the sequence can pass for a year, and so has two or four digits. The alternative is that such a pair is no mention, which could leave a covered sequence unmasked.
+1. **Is it right to cut excerpts from the redacted text?** The ticket asks for the text's own spelling, which would show any covered sequence in or near the mention. Rules 1 and 8 come first, so today each is `*****`. It counts as five characters, since otherwise where a side stops would tell its length. The alternative is no excerpt for a number that's covered, or near one that is.
+2. **Should an excerpt hide more of a sealed case than redacting does?** Today it doesn't. So a report of what was found can now show a sealed case's judges and parties, and a sequence that isn't read as a covered mention's, such as the shorthand in `24-cv-122, -123`. The alternative is to mask every digit outside the mention, which the ticket's cases rule out, or to leave out the sides of a covered mention, which would only help in part.
 
 ## Rules that must always hold
 1. A sealed case's sequence never shows up in anything that the package writes, errors included. A number with its sequence first is refused, unless that part can pass for a year. In running text, this covers what's read as a covered mention.
@@ -13,10 +12,11 @@
 5. An unsealed number that I write in any style reads back as the same number, with all its parts.
 6. A two-digit year always lands in my pivot window. Every year, and so every window, lies within 1900 to 2199.
 7. Sorting never loses or invents a number, and puts the numbers of one case together.
-8. Neither finding nor redacting ever shows a covered mention's sequence, or its length. That includes showing it as another number's year or office.
+8. Neither finding nor redacting ever shows a covered mention's sequence, or its length. That includes showing it as another number's year or office, or in an excerpt.
 9. Redacting changes nothing but the sequences of covered mentions.
 10. A list of sealed cases covers every number that may be the same case as one on it, and never gives out a sequence.
 11. Finding and redacting never fail, and their time grows with the size of the text plus that of the list.
+12. An excerpt always fits on one line, and never has part of a character.
 
 ## Other rules
 - A redacted form doesn't read back. `parse` refuses it.
@@ -32,7 +32,12 @@
 - A four-digit year needn't be in the window. Years aren't padded or trimmed, so `4` and `0024` are refused.
 - Typeset dashes (U+2010 to U+2015, and the minus sign U+2212) and Unicode's white space are read as plain hyphens and spaces. Any other character that isn't ASCII is refused, even an invisible one or a full-width digit or hyphen.
 - A mention's office counts among its digits, so finding gives only `1:2024-cv-00777` for `9:30 CV 1:24-cv-777`.
+- Of two covered mentions that share digits, finding gives the earlier, even if only the later has no blank. So with both on the list, `24 Cr. 45-2` gives just `2024-cr-*****`.
+- The type that an office touches needn't be on the year's line. So `3:CV-` at the end of one line, and `24-123` on the next, is office 3 with no case type.
+- A covered sequence can serve as the next mention's year. That mention is never found, but it can be masked, or displace a third. The hint that this gives, that the sequence can pass for a year, is an accepted limit of rule 8.
 - A mention that finding leaves out still displaces a worse one that shares its digits.
 - Digits that are too large for an office aren't one, so the mention after them has none.
 - Beside a mention, a type or a label has to be a whole word. An accented Latin letter or a ligature is part of its word, so `24-123-Crémieux` isn't a criminal case. Any other character that isn't an ASCII letter ends a word.
 - A name among the wanted types that couldn't be a case type, such as `No` or `m.c.`, matches nothing.
+- An excerpt is cut from the redacted text, so a covered sequence in it is five stars, and a side may stop among them.
+- An excerpt's white space is all that Unicode calls so. Only a line feed stops a side, and any other character is kept as it is, even a control character.
