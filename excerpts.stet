@@ -1,0 +1,37 @@
+// Cuts a short excerpt from a text, to show a mention in its surroundings.
+
+// How many characters an excerpt may have on each side of its mention.
+const reach = 20
+
+// Returns the mention that's between these byte offsets, with its surroundings, on one line.
+pub fn cut(text: Str, start: Size, end: Size) -> Text {
+  proved require start <= end <= text.size, text.is_boundary(start), text.is_boundary(end)
+
+  (after, _) = text[end..].first_chars(reach).cut('\n')
+  on_one_line("{side_before(text[..start])}{text[start..end]}{after}")
+}
+
+// This never looks further back than it has to, since one line may have very many mentions.
+fn side_before(text: Str) -> Str {
+  var rest = text
+  for _ in 0..reach {
+    if rest.ends_with("\n") or rest.next_back() is none { break }
+  }
+
+  text[rest.size..]
+}
+
+// Makes one space of each run of white space, and drops any at the ends.
+fn on_one_line(text: Str) -> Text {
+  var line = "", is_after_space = false
+  for c in text.chars {
+    if not c.is_space() {
+      if is_after_space and not line.is_empty() { line.push(' ') }
+      line.push_char(c)
+    }
+
+    is_after_space = c.is_space()
+  }
+
+  line
+}
