@@ -68,6 +68,7 @@ pub fn redact(
 
 // Returns the numbers that a text mentions, in its order and without judges. Those that the list
 // covers are sealed, and each of the others has a wanted case type or a label, such as "No.".
+// Each has an excerpt, which is cut from the text that `redact` would give.
 pub fn find(
   text: Str,
   window: PivotWindow,

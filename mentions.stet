@@ -1,6 +1,7 @@
 // Finds the docket numbers that running text mentions, and redacts those of sealed cases.
 
 import ./context { Wanted }
+import ./excerpts
 import ./grammar { value }
 import ./number { DocketNumber, Natural, SealedCases }
 import ./reading
@@ -79,8 +80,9 @@ pub fn Scan.redact(self) -> Text {
   redacted
 }
 
-// A number that a text mentions, and the line that its year is on, counting from 1.
-pub data Found { number: DocketNumber, line: Int }
+// A number that a text mentions, the line that its year is on, counting from 1, and the mention in
+// its surroundings, as the redacted text has them.
+pub data Found { number: DocketNumber, line: Int, excerpt: Text }
 
 // The number is that of the mention at this run, without judges, and is sealed just if it's
 // covered.
@@ -109,6 +111,7 @@ pub fn Scan.find(self) -> List<Found> {
   }
 
   all = @candidates()
+  redacted = @redacted(all)
   var found = List<Found>()
   for index, candidate in all {
     invariant every each in found {
@@ -123,7 +126,8 @@ pub fn Scan.find(self) -> List<Found> {
 
     if is_displaced(all, index) { continue }
     prove not @would_leak(candidate.at)
-    found.push(Found { number: candidate.number, line: candidate.line })
+    excerpt = redacted.excerpt(candidate)
+    found.push(Found { number: candidate.number, line: candidate.line, excerpt })
   }
 
   found
@@ -160,6 +164,32 @@ fn Scan.candidates(self) -> List<Candidate> {
   }
 
   all
+}
+
+// The redacted text, and where each run's digits or stars are in it. Excerpts are cut from this.
+// Masking one after it was cut would let a covered sequence's length decide where it stops.
+data Redacted { text: Text, spans: List<Span> }
+data Span { start: Size, end: Size }
+
+// The candidates already say which runs are covered, so this needn't read each mention again.
+fn Scan.redacted(self, all: [Candidate]) -> Redacted {
+  var is_covered = List.filled(@runs.size, false)
+  for each in all { is_covered[each.at] = each.number.is_sealed }
+
+  var text = "", spans = List<Span>()
+  for at, run in @runs {
+    text.add(run.gap)
+    start = text.size
+    text.add(if is_covered[at] { writing.mask } else { run.digits })
+    spans.push(Span { start, end: text.size })
+  }
+
+  Redacted { text, spans }
+}
+
+fn Redacted.excerpt(self, candidate: Candidate) -> Text {
+  first = candidate.at - if candidate.number.office is none { 1 } else { 2 }
+  excerpts.cut(@text, @spans[first].start, @spans[candidate.at].end)
 }
 
 // A mention has at most three runs, so only the nearest two on each side can share one with it.
