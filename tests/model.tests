@@ -113,14 +113,32 @@ fn Model.mentions(self) -> List<Mention> {
   mentions
 }
 
-fn Model.redacted(self) -> Text {
-  var text = "", done = 0
-  for mention in @mentions().filter(each => each.is_covered) {
+// Neither end may be inside a run of digits.
+fn Model.redacted(self, start: Int, end: Int) -> Text {
+  var text = "", done = start
+  for mention in @mentions()
+      .filter(each => each.is_covered and start <= each.sequence.start < end) {
     text.add("{@text(done, mention.sequence.start)}*****")
     done = mention.sequence.end
   }
 
-  text + @text(done, @chars.size)
+  text + @text(done, end)
+}
+
+fn Model.excerpt(self, mention: Mention) -> Text {
+  start = (mention.office else mention.year).start
+  end = mention.sequence.end
+  before = @redacted(0, start).split('\n').last() else panic("no line")
+  after = @redacted(end, @chars.size).split('\n').first() else panic("no line")
+
+  var chars = copy before.char_list().last_items(20)
+  chars.extend(@redacted(start, end).char_list())
+  chars.extend(after.char_list().first_items(20))
+  chars
+    .split_where(c => c.is_space())
+    .filter(word => not word.is_empty())
+    .map(word => Text.from_chars(word))
+    .join(" ")
 }
 
 fn Mention.has_digits(self, span: Span?) -> Bool {
@@ -137,9 +155,9 @@ fn Mention.would_show(self, other: Mention) -> Bool {
   other.is_covered and (@office == other.sequence or @year == other.sequence)
 }
 
-fn Model.found(self) -> List<(Text, Int)> {
+fn Model.found(self) -> List<(Text, Int, Text)> {
   all = @mentions().filter(each => each.is_listed)
-  var found = List<(Text, Int)>()
+  var found = List<(Text, Int, Text)>()
   for mention in all {
     is_displaced = all.any(other => {
       shares = [other.office, other.year, other.sequence].any(span => mention.has_digits(span))
@@ -149,7 +167,8 @@ fn Model.found(self) -> List<(Text, Int)> {
 
     if is_displaced { continue }
     number = if mention.is_covered { mention.number.seal() } else { mention.number }
-    found.push((docket.write(number), 1 + @chars[..mention.year.start].count(c => c == '\n')))
+    line = 1 + @chars[..mention.year.start].count(c => c == '\n')
+    found.push((docket.write(number), line, @excerpt(mention)))
   }
 
   found
@@ -184,10 +203,11 @@ test "finding and redacting agree with the model" (seed: Int, wants_mj: Bool) {
   for _ in 0..200 {
     text = random_text(edit rng)
     model = Model { chars: text.char_list(), listed, wanted }
-    expect (text, docket.redact(text, window, list, other_types)) == (text, model.redacted())
+    expect (text, docket.redact(text, window, list, other_types))
+      == (text, model.redacted(0, model.chars.size))
 
     found = docket.find(text, window, list, other_types)
-    expect (text, found.map(each => (docket.write(each.number), each.line)))
+    expect (text, found.map(each => (docket.write(each.number), each.line, each.excerpt)))
       == (text, model.found())
   }
 }
