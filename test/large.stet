@@ -73,6 +73,31 @@ fn finds_in_long_texts() -> Bool {
       == ["1:2024-cv-*****"]
 }
 
+fn cuts_excerpts_from_one_long_line() -> Bool {
+  found = docket.find("24-cv-7, ".repeat(200_000), window, SealedCases())
+  found.size == 200_000
+    and found[0].excerpt == "24-cv-7, 24-cv-7, 24-cv-7,"
+    and found[199_999].excerpt == ", 24-cv-7, 24-cv-7, 24-cv-7,"
+    and found[3].excerpt == ", 24-cv-7, 24-cv-7, 24-cv-7, 24-cv-7, 24-cv-7,"
+}
+
+// The line is all covered mentions, and isn't ASCII.
+fn masks_excerpts_from_one_long_line() -> Bool {
+  cases = SealedCases([docket.parse("24-cv-7", window)])
+  found = docket.find("§ 24-cv-7, ".repeat(200_000), window, cases)
+  found.size == 200_000
+    and found[2..199_998].all(
+      each => each.excerpt == "*, § 24-cv-*****, § 24-cv-*****, § 24-cv-*****, § 2"
+    )
+}
+
+fn gives_a_long_mention_whole() -> Bool {
+  zeros = "0".repeat(1_000_000)
+  text = "{"é".repeat(1_000_000)}24-cv-{"\r\n".repeat(1_000_000)}{zeros}7{"é".repeat(1_000_000)}"
+  docket.find(text, window, SealedCases()).map(each => each.excerpt)
+    == ["{"é".repeat(20)}24-cv- {zeros}7{"é".repeat(20)}"]
+}
+
 fn main() {
   if not sorts_a_large_docket() { panic("a large docket came out wrong") }
   if not reads_a_long_text() { panic("a long text was misread") }
@@ -80,4 +105,7 @@ fn main() {
   if not redacts_a_large_calendar() { panic("a large calendar came out wrong") }
   if not looks_up_near_misses() { panic("a case that isn't on the list was covered") }
   if not finds_in_long_texts() { panic("a mention in a long text was misread") }
+  if not cuts_excerpts_from_one_long_line() { panic("an excerpt from a long line is wrong") }
+  if not masks_excerpts_from_one_long_line() { panic("a covered mention's excerpt is wrong") }
+  if not gives_a_long_mention_whole() { panic("a long mention's excerpt is wrong") }
 }
