@@ -6,6 +6,7 @@ must be proved
 must not panic
 must terminate
 
+import ./excerpts
 import ./mentions { Scan }
 import ./number
 import ./reading
@@ -78,7 +79,9 @@ pub fn find(
   spec scan = Scan(text, window, cases, other_types)
   claim every each in result { each.number.is_sealed == cases.covers(each.number) }
   claim every each in result {
-    any at in 0..scan.runs.size { scan.gives(at, each.number) and not scan.would_leak(at) }
+    any at in 0..scan.runs.size {
+      scan.gives(at, each.number) and not scan.would_leak(at) and scan.has_excerpt(at, each)
+    }
   }
 
   claim every at in 0..scan.runs.size {
@@ -86,6 +89,8 @@ pub fn find(
       any each in result { scan.gives(at, each.number) }
     }
   }
+
+  claim every each in result { excerpts.is_one_line(each.excerpt) }
 
   Scan(text, window, cases, other_types).find()
 }

@@ -1,11 +1,20 @@
 // Cuts a short excerpt from a text, to show a mention in its surroundings.
 
+import ./grammar
+
 // How many characters an excerpt may have on each side of its mention.
 const reach = 20
+
+// The text is whole characters, and its only white space is plain spaces.
+pub spec fn is_one_line(text: [u8]) -> Bool {
+  is_utf8(text)
+    and every c in utf8_chars(text) { not (9 <= c <= 13) and not grammar.is_typeset_space(c) }
+}
 
 // Returns the mention that's between these byte offsets, with its surroundings, on one line.
 pub fn cut(text: Str, start: Size, end: Size) -> Text {
   proved require start <= end <= text.size, text.is_boundary(start), text.is_boundary(end)
+  claim is_one_line(result)
 
   (after, _) = text[end..].first_chars(reach).cut('\n')
   on_one_line("{side_before(text[..start])}{text[start..end]}{after}")
@@ -23,8 +32,12 @@ fn side_before(text: Str) -> Str {
 
 // Makes one space of each run of white space, and drops any at the ends.
 fn on_one_line(text: Str) -> Text {
+  claim is_one_line(result)
+
   var line = "", is_after_space = false
   for c in text.chars {
+    invariant is_one_line(line)
+
     if not c.is_space() {
       if is_after_space and not line.is_empty() { line.push(' ') }
       line.push_char(c)

@@ -99,10 +99,35 @@ pub spec fn Scan.would_leak(self, at: Size) -> Bool {
     and (@is_covered_at(at - 1) or (mention.number.office is not none and @is_covered_at(at - 2)))
 }
 
+// Where this run's digits or stars start in the redacted text.
+pub spec fn Scan.masked_start(self, at: Int) -> Int {
+  run = @runs.get(at) else return 0
+  @masked(at).size + run.gap.size
+}
+
+// The excerpt is cut from the redacted text, around all from the office or year to this sequence.
+pub spec fn Scan.has_excerpt(self, at: Size, found: Found) -> Bool {
+  opaque
+
+  start = @masked_start(if found.number.office is none { at - 1 } else { at - 2 })
+  end = @masked(at + 1).size
+  any text: Str {
+    text == @masked(@runs.size)
+      and start <= end
+      and text.is_boundary(start)
+      and text.is_boundary(end)
+      and found.excerpt == excerpts.cut(text, start, end)
+  }
+}
+
 pub fn Scan.find(self) -> List<Found> {
   claim every each in result {
-    any at in 0..@runs.size { @gives(at, each.number) and not @would_leak(at) }
+    any at in 0..@runs.size {
+      @gives(at, each.number) and not @would_leak(at) and @has_excerpt(at, each)
+    }
   }
+
+  claim every each in result { excerpts.is_one_line(each.excerpt) }
 
   claim every at in 0..@runs.size {
     if @is_covered_at(at) and not @would_leak(at) {
@@ -115,8 +140,12 @@ pub fn Scan.find(self) -> List<Found> {
   var found = List<Found>()
   for index, candidate in all {
     invariant every each in found {
-      any at in 0..@runs.size { @gives(at, each.number) and not @would_leak(at) }
+      any at in 0..@runs.size {
+        @gives(at, each.number) and not @would_leak(at) and @has_excerpt(at, each)
+      }
     }
+
+    invariant every each in found { excerpts.is_one_line(each.excerpt) }
 
     invariant every done in all[..index] {
       if @is_covered_at(done.at) and not @would_leak(done.at) {
@@ -126,8 +155,7 @@ pub fn Scan.find(self) -> List<Found> {
 
     if is_displaced(all, index) { continue }
     prove not @would_leak(candidate.at)
-    excerpt = redacted.excerpt(candidate)
-    found.push(Found { number: candidate.number, line: candidate.line, excerpt })
+    found.push(@with_excerpt(candidate, redacted))
   }
 
   found
@@ -171,13 +199,44 @@ fn Scan.candidates(self) -> List<Candidate> {
 data Redacted { text: Text, spans: List<Span> }
 data Span { start: Size, end: Size }
 
+// They're the redacted text of the first runs, and those runs' places in it.
+spec fn Scan.is_redacted(self, text: Str, spans: [Span], count: Int) -> Bool {
+  opaque
+
+  text == @masked(count)
+    and spans.size == count
+    and (every at, span in spans {
+      span.start == @masked_start(at) and span.end == @masked(at + 1).size
+    })
+    and (every span in spans {
+      span.start <= span.end and text.is_boundary(span.start) and text.is_boundary(span.end)
+    })
+    and (every later in 0..count {
+      every earlier in 0..later { spans[earlier].end <= spans[later].start }
+    })
+}
+
 // The candidates already say which runs are covered, so this needn't read each mention again.
 fn Scan.redacted(self, all: [Candidate]) -> Redacted {
+  proved require @are_candidates(all, @runs.size)
+  claim @is_redacted(result.text, result.spans, @runs.size)
+
   var is_covered = List.filled(@runs.size, false)
-  for each in all { is_covered[each.at] = each.number.is_sealed }
+  for index, each in all {
+    invariant is_covered.size == @runs.size
+    invariant every at in 0..@runs.size {
+      if is_covered[at] { @is_covered_at(at) }
+    }
+
+    invariant every done in all[..index] { is_covered[done.at] == @is_covered_at(done.at) }
+
+    is_covered[each.at] = each.number.is_sealed
+  }
 
   var text = "", spans = List<Span>()
   for at, run in @runs {
+    invariant @is_redacted(text, spans, at)
+
     text.add(run.gap)
     start = text.size
     text.add(if is_covered[at] { writing.mask } else { run.digits })
@@ -187,9 +246,16 @@ fn Scan.redacted(self, all: [Candidate]) -> Redacted {
   Redacted { text, spans }
 }
 
-fn Redacted.excerpt(self, candidate: Candidate) -> Text {
+fn Scan.with_excerpt(self, candidate: Candidate, redacted: Redacted) -> Found {
+  proved require @is_redacted(redacted.text, redacted.spans, @runs.size),
+    @gives(candidate.at, candidate.number)
+  claim identical(result.number, candidate.number) and excerpts.is_one_line(result.excerpt)
+  claim @has_excerpt(candidate.at, result)
+
   first = candidate.at - if candidate.number.office is none { 1 } else { 2 }
-  excerpts.cut(@text, @spans[first].start, @spans[candidate.at].end)
+  excerpt =
+    excerpts.cut(redacted.text, redacted.spans[first].start, redacted.spans[candidate.at].end)
+  Found { number: candidate.number, line: candidate.line, excerpt }
 }
 
 // A mention has at most three runs, so only the nearest two on each side can share one with it.
