@@ -223,7 +223,6 @@ fn Scan.redacted(self, all: [Candidate]) -> Redacted {
 
   var is_covered = List.filled(@runs.size, false)
   for index, each in all {
-    invariant is_covered.size == @runs.size
     invariant every at in 0..@runs.size {
       if is_covered[at] { @is_covered_at(at) }
     }
