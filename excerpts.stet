@@ -11,13 +11,12 @@ pub spec fn is_one_line(text: [u8]) -> Bool {
     and every c in utf8_chars(text) { not (9 <= c <= 13) and not grammar.is_typeset_space(c) }
 }
 
-// Returns the mention that's between these byte offsets, with its surroundings, on one line.
-pub fn cut(text: Str, start: Size, end: Size) -> Text {
-  proved require start <= end <= text.size, text.is_boundary(start), text.is_boundary(end)
+// Returns the mention with the nearest of the text before and after it, on one line.
+pub fn cut(before: Str, mention: Str, after: Str) -> Text {
   claim is_one_line(result)
 
-  (after, _) = text[end..].first_chars(reach).cut('\n')
-  on_one_line("{side_before(text[..start])}{text[start..end]}{after}")
+  (side_after, _) = after.first_chars(reach).cut('\n')
+  on_one_line("{side_before(before)}{mention}{side_after}")
 }
 
 // This never looks further back than it has to, since one line may have very many mentions.

@@ -116,7 +116,7 @@ pub spec fn Scan.has_excerpt(self, at: Size, found: Found) -> Bool {
       and start <= end
       and text.is_boundary(start)
       and text.is_boundary(end)
-      and found.excerpt == excerpts.cut(text, start, end)
+      and found.excerpt == excerpts.cut(text[..start], text[start..end], text[end..])
   }
 }
 
@@ -252,8 +252,10 @@ fn Scan.with_excerpt(self, candidate: Candidate, redacted: Redacted) -> Found {
   claim @has_excerpt(candidate.at, result)
 
   first = candidate.at - if candidate.number.office is none { 1 } else { 2 }
-  excerpt =
-    excerpts.cut(redacted.text, redacted.spans[first].start, redacted.spans[candidate.at].end)
+  start = redacted.spans[first].start
+  end = redacted.spans[candidate.at].end
+  text = redacted.text
+  excerpt = excerpts.cut(text[..start], text[start..end], text[end..])
   Found { number: candidate.number, line: candidate.line, excerpt }
 }
 
