@@ -32,7 +32,7 @@ fn main() {
 | `docket.parse(text, window)` | Returns a `DocketNumber`, or fails with a `ParseError`, which repeats none of the text. |
 | `docket.write(number, style)` | Returns its text. A sealed number has `*****` for its sequence, and no judges. |
 | `docket.redact(text, window, cases, other_types)` | Returns the text with `*****` for the sequence of each mention that the list covers. |
-| `docket.find(text, window, cases, other_types)` | Returns a `Found` for each number that the text mentions, with its `number` and its `line`. |
+| `docket.find(text, window, cases, other_types)` | Returns a `Found` for each number that the text mentions, with its `number`, its `line` and an `excerpt`. |
 | `SealedCases(numbers)`, `cases.add(number)` | Makes a list of sealed cases, or adds to it. The numbers may be sealed or not, and the list never gives out a sequence. |
 | `cases.covers(number)` | Says whether the number may be the same case as one on the list. |
 | `cases.mark(number)` | Returns the number sealed if it's covered, and otherwise as it was. |
@@ -62,6 +62,7 @@ fn main() {
   found = docket.find(text, window, cases, ["mc"])
   Console.print(found.map(each => docket.write(each.number)).join(" ")) // 2024-cv-***** 2021-mc-00007
   Console.print("{found.map(each => each.line)}")                       // [1, 1]
+  Console.print(found[1].excerpt)                                       // 4-cv-*****-ABC, and 21-mc-7.
 }
 ```
 
@@ -76,7 +77,14 @@ Both take any text, and neither fails. The *wanted* case types are civil, crimin
 
 **Finding** gives numbers without judges, in the text's order, with repeats. Each has the line that its year is on, and lines count from 1 and end at line feeds. It gives each covered mention, sealed, and each other one that has a wanted type, or a label just before it on its line. But it leaves out any of those that shares digits with a better one, as in `9:30 CV 24-777`. A covered one is better, then one with no blank between its year and its sequence, then the earlier. Of two covered ones it's always the earlier, since the later would show the earlier's sequence.
 
-**Limits.** Read a redacted text before you publish it.
+**An excerpt** shows a found number in its surroundings, so you can weed out a lookalike such as `ECF No. 12-3` without opening the text.
+- It's cut from the redacted text, and otherwise has the text's own spelling. So each covered sequence is `*****`, and counts as five characters.
+- It has the whole mention, even across lines, from its office, or its year if it has none, to the end of its sequence.
+- It has up to 20 characters on each side. A character is a Unicode code point. A side stops early at a line feed, or at the text's start or end, and may stop in the middle of a word, a number or the stars.
+- Once it's cut, each run of white space, line breaks included, becomes one space, and any at its ends is dropped.
+
+**Limits.** Read a redacted text before you publish it, and excerpts before you pass them on.
+- **An excerpt hides no more than redacting does.** It can show a sealed case's judges and parties, and any sequence that the limits below leave unmasked.
 - **Shorthand isn't a mention.** In `24-cv-122, -123`, the `123` is neither found nor redacted. Nor is a number that `parse` wouldn't read from its year to its sequence, such as `24/123`, or one that a page's header or a line's number breaks in two.
 - **A nearby word or number can be misread.** With `1:24-cv-123` on the list, `Criminal 24-123` and `9:24-cv-123` are other cases, even if that word was a heading and that digit an item's number. So they aren't redacted. It can go the other way too: with `24-cr-45` on the list, `pages 24-45` is.
 - **A covered sequence can be read as the year of the next mention,** which hints at it. With `24-cr-45` on the list, `24-cr-45-24-cv-7` has the mention `45-24`, so `24-cv-7` isn't found. It would be after a sequence that couldn't pass for a year.
@@ -120,6 +128,7 @@ Most of these are in proved.stet, grammar.stet defines a valid number, and menti
 - **Mentions.** Two neighboring runs of digits are a mention exactly when `parse` reads them, and it has the year, the sequence and any case type that `parse` gives. A listed case is always covered where its type stands between its year and its sequence, and either it's listed without an office or the last digits before its year are that office. Reading an office or a type from beside a mention is otherwise only tested.
 - **Redacting.** The result is the text with five stars for each covered mention's sequence, and no other change.
 - **Finding.** Each number is that of a mention, has no judges, and is sealed exactly when it's covered. None takes its year or its office from a covered mention's sequence. Every covered mention is found, unless it would do that.
+- **Excerpts.** Each is worked out from nothing but the redacted text and the mention's place in it, so it tells no more of a covered sequence than redacting does. It's whole characters, and has no line break, nor any white space but plain spaces. Which characters it keeps is only tested.
 - **Errors.** If a text has a number's layout as far as its sequence, it gets the same error whatever that sequence is, unless the sequence is too large for an Int. The types ensure that an error holds nothing of its input.
 - **Crashes.** No call panics or runs forever. That doesn't cover running out of memory.
 
@@ -134,6 +143,7 @@ A year that you pass to `PivotWindow` is checked in your own code, which panics 
 - That a caller has no other way to a sealed sequence. Only number.stet can open the seal, and test/no_way_in.sh holds it to a list of what it may offer. That script also tries to read the sequence, to unseal a number, and to put one in a string, a log, JSON, a failure or a Map's key, and to read or print a list of sealed cases, and expects the compiler to refuse each.
 - That `trace`, a panic, a failed test and `stet eval` show nothing of a sealed sequence. test/debug_output.sh compares what they print for two different ones.
 - Which office, case type and label a mention gets from the text beside it. Which uncovered mentions are found, and the order, the repeats and the lines of what's found. tests/model.tests compares these with a slow model.
-- The time that finding and redacting take. test/large.stet runs 200,000 lines against 100,000 cases.
+- How an excerpt is cut: that it has the whole mention, where its sides stop, and that its white space is merged and trimmed. The same model checks that.
+- The time that finding and redacting take. test/large.stet runs 200,000 lines against 100,000 cases, and one line of 200,000 mentions.
 - That demo/main.stet redacts every record of a sealed case.
 - The examples on this page, which test/readme.sh runs in a project of its own.
