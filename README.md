@@ -120,17 +120,20 @@ A `Style` has three settings for writing:
 Most of these are in proved.stet, grammar.stet defines a valid number, and mentions.stet has the terms for running text.
 - **Parsing.** A text is accepted exactly when it's a valid number, and gives the parts that it spells. Typeset dashes and all white space count as hyphens and spaces, and a text with any other character that isn't ASCII, such as a full-width digit, is refused. Changing its judges or letter case, or adding zeros before its office or sequence, gives an equal number, unless the change adds, removes or replaces a word that's read as its case type.
 - **Years.** A two-digit year becomes the one year in your window that ends in those digits. A number is refused if the digits in its year's place can't pass for a year.
-- **Comparing.** Numbers are equal exactly when their office, year, case type and sequence are. Sealing one changes no comparison. A civil number never equals a criminal one, nor may they be the same case, whether the case type comes before the sequence or straight after it. A type after the sequence only counts where no type comes before it, and any word there but a label is a type, so `Claim No. 24-1-cv` does equal `Claim No. 24-1-cr`.
+- **Comparing.** Numbers are equal exactly when their office, year, case type and sequence are. Sealing one changes no comparison. A civil number never matches a criminal one, even by `may_be_same_case`. That includes a type straight after the sequence, as long as any words before the sequence are labels. So `Claim No. 24-1-cv` does equal `Claim No. 24-1-cr`.
 - **Sorting.** The result is in order, has the same numbers, and keeps each case's numbers together and in the order that they had.
 - **Writing.** An unsealed number reads back from every style with all its parts, judges included. If the style shortens years, that's with the same window.
-- **Redaction.** A sealed number is written the same whatever its sequence and judges are. It keeps its office, year and case type, `parse` refuses it, and its `sequence()` is none. It's still sealed after `without_judges` or `sort`.
+- **Sealed numbers.** A sealed number is written the same whatever its sequence and judges are. That text keeps its office, year and case type, and `parse` refuses it. The number's `sequence()` is none, and it's still sealed after `without_judges` or `sort`.
 - **The list.** It covers exactly the numbers that may be the same case as one that it was given. Marking seals those, and changes nothing else.
-- **Mentions.** Two neighboring runs of digits are a mention exactly when `parse` reads them, and it has the year, the sequence and any case type that `parse` gives. A listed case is always covered where its type stands between its year and its sequence, and either it's listed without an office or the last digits before its year are that office. Reading an office or a type from beside a mention is otherwise only tested.
-- **Redacting.** The result is the text with five stars for each covered mention's sequence, and no other change.
-- **Finding.** Each number is that of a mention, has no judges, and is sealed exactly when it's covered. None takes its year or its office from a covered mention's sequence. Every covered mention is found, unless it would do that.
-- **Excerpts.** Each is worked out from nothing but the redacted text and the mention's place in it, so it tells no more of a covered sequence than redacting does. It's whole characters, and has no line break, nor any white space but plain spaces. Which characters it keeps is only tested.
 - **Errors.** If a text has a number's layout as far as its sequence, it gets the same error whatever that sequence is, unless the sequence is too large for an Int. The types ensure that an error holds nothing of its input.
 - **Crashes.** No call panics or runs forever. That doesn't cover running out of memory.
+
+In running text, **it isn't proved that a sealed case is hidden wherever it appears.** These rules are about mentions, so they say nothing of a spelling that isn't one, such as `24_cv_123`. And whether a mention is covered can depend on an office or a type that's read from beside it, as in `CV 24-123`. That reading is only tested.
+- **Mentions.** Two neighboring runs of digits are a mention exactly when `parse` reads them with what's between them. The mention has the year, the sequence and any case type that `parse` gives.
+- **Listed cases.** A mention of a listed case is always covered if its type stands between its year and its sequence, as in `1:24-cv-123`. If the case is listed with an office, that's only proved where the last digits before the year, if any, are that office.
+- **Redacting.** The result is the text with five stars for each covered mention's sequence, and no other change.
+- **Finding.** Each found number is that of a mention, has no judges, and is sealed exactly when it's covered. None takes its year or its office from a covered mention's sequence. A covered mention's number is found at least once, unless it would do that.
+- **Excerpts.** Each is worked out from nothing but the redacted text and the place of a mention of its number, so it tells no more of a covered sequence than redacting does. It never has part of a character, a line break, or any white space but plain spaces. Which characters it keeps is only tested.
 
 The proofs stop at the package's calls. They can't show that grammar.stet matches what courts write, or that you seal the right numbers, and they don't cover what you do with a number's original text.
 
