@@ -104,6 +104,12 @@ test "finding gives numbers without judges, in order, and seals those that are c
   expect found(each("", "no digits", "24", "24-cv-*****")) == ""
 }
 
+test "a case that's listed with the word Sealed is hidden, and the word itself hides nothing" {
+  cases = listing(["Sealed Case No. 24-55"])
+  expect docket.redact("1:24-cv-55", window, cases) == "1:24-cv-*****"
+  expect masks("Sealed 24-55") and found("Sealed 24-55") == "2024-00055"
+}
+
 test "a number is on the line of its year, and only a line feed ends a line" {
   expect found("Motions, Criminal\n24-123 and 2:23-mj-\n04567") == "2024-*****@2 2:2023-mj-*****@2"
   expect found("\n\n24\ncv\n7,\r\n24-cv-8\n") == "2024-cv-00007@3 2024-cv-00008@6"

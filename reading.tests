@@ -111,6 +111,11 @@ test "a label changes nothing of the number after it" {
   expect parts("{noun} {sign} {text}") == parts(text)
 }
 
+test "the word Sealed isn't a case type, and seals nothing" {
+  expect docket.write(parse("Sealed Case No. 24-55", window)) == "2024-00055"
+  expect docket.write(parse("SEALED 1:24-cv-123", window)) == "1:2024-cv-00123"
+}
+
 test "a label doesn't stand in for the hyphen or the case type after a year" {
   expect parse(
     each("Docket 12 No. 5", "Vol. 24 No. 3", "24No123", "1:24 Case Number 123"),
