@@ -98,6 +98,7 @@ spec fn is_label(word: [u8]) -> Bool {
     or word == "DKT"
     or word == "FILE"
     or word == "INDEX"
+    or word == "SEALED"
     or word == "NO"
     or word == "NOS"
     or word == "NUM"

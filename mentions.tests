@@ -110,6 +110,26 @@ test "a case that's listed with the word Sealed is hidden, and the word itself h
   expect masks("Sealed 24-55") and found("Sealed 24-55") == "2024-00055"
 }
 
+// All the labels that README.md gives.
+const labels: List<Text> = "Sealed Case Action Appeal Cause Matter Docket Dkt. File Index No. Nos. Num. Number Numbers".words()
+  .map(word => word)
+
+type Label = Int where 0 <= it < labels.size
+
+fn labeled(picks: [Label], number: Str) -> Text {
+  picks.map(pick => "{labels[pick]} ").join("") + number
+}
+
+test "a listed case is hidden, whatever labels it has on the list and in the text" (
+  on_list: List<Label>,
+  in_text: List<Label>,
+) {
+  case = labeled(on_list, each("24-55", "24-55-cv", "1:24-cv-55"))
+  text = labeled(in_text, each("24-55", "CV 24-55", "1:24-cv-55"))
+  expect docket.redact(text, window, listing([case])) == text.replace("55", "*****")
+  expect found(text, cases: [case]).ends_with("-*****")
+}
+
 test "a number is on the line of its year, and only a line feed ends a line" {
   expect found("Motions, Criminal\n24-123 and 2:23-mj-\n04567") == "2024-*****@2 2:2023-mj-*****@2"
   expect found("\n\n24\ncv\n7,\r\n24-cv-8\n") == "2024-cv-00007@3 2024-cv-00008@6"
