@@ -97,7 +97,7 @@ It reads an optional office and colon, a year of two or four digits, a sequence 
     CV 24-123-ABC (DEFx)     3:CV-05-1234     No. 24-1234
     24-20123-CIV-ABC         24-1234-cv(L)    24-1234 (Crim.)
 
-**Labels.** Before the sequence, these words are skipped: Case, Action, Appeal, Cause, Matter, Docket, Dkt, File, Index, No, Nos, Num, Number and Numbers. Any other word there is read as the case type, even a party's name or a judge's initials, so take those off first.
+**Labels.** Before the sequence, these words are skipped: Sealed, Case, Action, Appeal, Cause, Matter, Docket, Dkt, File, Index, No, Nos, Num, Number and Numbers. The word Sealed seals nothing. Any other word there is read as the case type, even a party's name or a judge's initials, so take those off first.
 
 **A case type after the sequence.** If a number names no case type before its sequence, and the first word after the sequence is CV, CIV, CIVIL, CR, CRIM or CRIMINAL, then that word is its case type and isn't a judge. Letter case and the punctuation around the word make no difference. Every other word after the sequence is a judge, so `24-1234-mj` equals `24-1234`, and `1:24-cv-123-CR` is a civil case with the judge CR. The rule has a limit: a judge CR, named first on a number with no case type, is read as a case type, and so is a judge CV.
 

@@ -37,7 +37,7 @@ pub fn split(text: [u8]) -> List<Text> {
 pub fn case_type_for(word: Str) -> Str? {
   match word {
     "CASE" | "ACTION" | "APPEAL" | "CAUSE" | "MATTER" | "DOCKET" | "DKT" | "FILE" | "INDEX" => none
-    "NO" | "NOS" | "NUM" | "NUMBER" | "NUMBERS" => none
+    "SEALED" | "NO" | "NOS" | "NUM" | "NUMBER" | "NUMBERS" => none
     "CIV" | "CIVIL" => "CV"
     "CRIM" | "CRIMINAL" => "CR"
     else => word

@@ -7,7 +7,8 @@ import docket { DocketNumber, PivotWindow, SealedCases }
 
 const window = PivotWindow(1970)
 
-const labels: List<Text> = ["NO", "CASE", "ACTION"]  // Those that the pieces below can spell.
+// Those that the pieces below can spell.
+const labels: List<Text> = ["NO", "CASE", "ACTION", "SEALED"]
 
 data Span { start: Int, end: Int }
 
@@ -177,10 +178,9 @@ fn Model.found(self) -> List<(Text, Int, Text)> {
 const numerals: List<Text> = ["24", "24", "24", "45", "45", "1", "2", "2024", "045", "123"]
 const cases: List<Text> = ["1:24-cv-45", "24-cr-45", "45-24", "2:24-mj-24", "45-cr-1", "24-cv-123"]
 
-const pieces: List<Text> =
-  "-|-|-|-|:|:| | |\n|.|#|,|\u{2013}|\u{a0}|é|§|cv|CR|Civ|Civil|Crim|mj|MJ|of|No|case|Action".split(
-    '|'
-  ).map(piece => piece)
+const marks = "-|-|-|-|:|:| | |\n|.|#|,|\u{2013}|\u{a0}|é|§"
+const words = "cv|CR|Civ|Civil|Crim|mj|MJ|of|No|case|Action|Sealed"
+const pieces: List<Text> = "{marks}|{words}".split('|').map(piece => piece)
 
 // Few numerals and short gaps make mentions that overlap, and that the list covers.
 fn random_text(edit rng: random.Rng) -> Text {
