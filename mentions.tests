@@ -130,6 +130,21 @@ test "a listed case is hidden, whatever labels it has on the list and in the tex
   expect found(text, cases: [case]).ends_with("-*****")
 }
 
+test "a number doesn't take the type that a hyphen joins to its neighbor's sequence" {
+  blank = each(" ", "\t")
+  text = "24-45-cr{blank}24-123-cv"
+  expect docket.redact(text, window, listing(["24-123-cv"])) == "24-45-cr{blank}24-*****-cv"
+  expect found(text, cases: ["24-123-cv"]) == "2024-cr-00045 2024-cv-*****"
+  expect found("24-45-cr No. 24-123", cases: []) == "2024-cr-00045 2024-00123"
+}
+
+test "a neighbor's word is any that one hyphen joins straight to a mention's sequence" {
+  expect masks("24-7\u{2013}Crim. 1:24-[123], 24-cv-7-CR 24-[123], 24-7-mj 24-[123]", ["mj"])
+  expect masks("24-7 CR 24-123, 24-7--CR 24-123, 24-7-ABC-CR 24-123, 24-7\n-CR 24-123")
+  expect masks("124-7-CR 24-123, 24/7-CR 24-123")
+  expect found(each("CV 24-123-CR", "1-CV-24-123"), cases: []) == "2024-cv-00123"
+}
+
 test "a number is on the line of its year, and only a line feed ends a line" {
   expect found("Motions, Criminal\n24-123 and 2:23-mj-\n04567") == "2024-*****@2 2:2023-mj-*****@2"
   expect found("\n\n24\ncv\n7,\r\n24-cv-8\n") == "2024-cv-00007@3 2024-cv-00008@6"
