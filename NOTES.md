@@ -37,6 +37,7 @@
 - The type that an office touches needn't be on the year's line. So `3:CV-` at the end of one line, and `24-123` on the next, is office 3 with no case type.
 - A covered sequence can serve as the next mention's year. That mention is never found, but it can be masked, or displace a third. The hint that this gives, that the sequence can pass for a year, is an accepted limit of rule 8.
 - A mention that finding leaves out still displaces a worse one that shares its digits.
+- A word is joined to a sequence only if one hyphen is all that stands between them. So the CR of `24-45-ABC-CR 24-123` or `24-45 CR 24-123` is still the second number's type.
 - Digits that are too large for an office aren't one, so the mention after them has none.
 - Beside a mention, a type or a label has to be a whole word. An accented Latin letter or a ligature is part of its word, so `24-123-Crémieux` isn't a criminal case. Any other character that isn't an ASCII letter ends a word.
 - A name among the wanted types that couldn't be a case type, such as `No` or `m.c.`, matches nothing.

@@ -72,6 +72,7 @@ Both take any text, and neither fails. The *wanted* case types are civil, crimin
 - Its office is digits and a colon that touch its year, or touch a wanted type just before its year, as in `3:CV-05-1234`.
 - Its case type is the one between its year and its sequence. Failing that, it's a wanted type just before it on its line, and then a civil or criminal type that a hyphen joins to its sequence. Otherwise it has none.
 - "Just before" skips blanks, periods, hyphens, colons, `#`, labels and the mention's office.
+- A word that a hyphen joins to one mention's sequence never counts as a type just before a later mention. So `24-45-cr 24-123-cv` is a criminal case and a civil one.
 
 **Redacting** replaces the sequence of each covered mention, leading zeros included. All else stays byte for byte, even judges' initials, which `write` would leave out.
 

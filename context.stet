@@ -76,8 +76,9 @@ fn just_before(text: [u8]) -> JustBefore {
   }
 }
 
-// What comes just before a mention on its line.
-pub data Lead { case_type: Text?, has_label: Bool }
+// What comes just before a mention on its line. `is_joined` says that one hyphen is all that stands
+// between the type and the start of the gap, so it may belong to the digits there.
+pub data Lead { case_type: Text?, is_joined: Bool, has_label: Bool }
 
 pub fn read_lead(gap: Str, wanted: Wanted) -> Lead {
   claim if result.case_type is some(code) { is_code(code) }
@@ -85,7 +86,11 @@ pub fn read_lead(gap: Str, wanted: Wanted) -> Lead {
   (earlier, last_line) = gap.cut_last('\n')
   line = plain(last_line else earlier)
   before = just_before(line)
-  Lead { case_type: wanted.type_for(before.word), has_label: before.has_label }
+  Lead {
+    case_type: wanted.type_for(before.word),
+    is_joined: last_line is none and before.rest == "-".bytes,
+    has_label: before.has_label,
+  }
 }
 
 // Says whether the gap before a year makes an office of the digits before it. That takes a colon

@@ -1,6 +1,6 @@
 // Finds the docket numbers that running text mentions, and redacts those of sealed cases.
 
-import ./context { Wanted }
+import ./context { Lead, Wanted }
 import ./excerpts
 import ./grammar { value }
 import ./number { DocketNumber, Natural, SealedCases }
@@ -22,6 +22,14 @@ pub fn Scan.new(text: Str, window: PivotWindow, cases: SealedCases, other_types:
 pub data Mention { number: DocketNumber, has_label: Bool }
 
 // Returns none unless this run and the one before it would be read as a year and a sequence.
+fn Scan.bare_number_at(self, at: Int) -> DocketNumber? {
+  if at <= 0 or at >= @runs.size - 1 { return none }
+
+  capitals = reading.plain_capitals("{@runs[at - 1].digits}{@runs[at].gap}{@runs[at].digits}")
+  reading.read_number(capitals, @window) catch _ { return none }
+}
+
+// The bare number at this run, with what the text beside it adds.
 pub fn Scan.mention_at(self, at: Size) -> Mention? {
   claim if result is some(mention) {
     0 < at < @runs.size - 1 and not mention.number.is_sealed and mention.number.judges.is_empty()
@@ -31,11 +39,8 @@ pub fn Scan.mention_at(self, at: Size) -> Mention? {
     at >= 2 and office == value(@runs[at - 2].digits)
   }
 
-  if at == 0 or at + 1 >= @runs.size { return none }
-
+  bare = try @bare_number_at(at)
   year = @runs[at - 1]
-  capitals = reading.plain_capitals("{year.digits}{@runs[at].gap}{@runs[at].digits}")
-  bare = reading.read_number(capitals, @window) catch _ { return none }
 
   // Digits that are too large for an office mustn't hide the mention, so it then has none.
   office: Natural? = if at >= 2 and context.follows_office(year.gap, @wanted) {
@@ -44,13 +49,20 @@ pub fn Scan.mention_at(self, at: Size) -> Mention? {
     none
   }
 
-  is_after_office = office is not none and year.gap == ":"
-  lead = context.read_lead(if is_after_office { @runs[at - 2].gap } else { year.gap }, @wanted)
-  case_type = bare.case_type else lead.case_type else context.trailing_case_type(@runs[at + 1].gap)
+  first = if office is not none and year.gap == ":" { at - 2 } else { at - 1 }
+  lead = context.read_lead(@runs[first].gap, @wanted)
+  case_type =
+    bare.case_type else @type_before(first, lead) else context.trailing_case_type(@runs[at + 1].gap)
   Mention {
     number: number.from_parts(office, bare.year, case_type, try bare.sequence(), []),
     has_label: lead.has_label,
   }
+}
+
+// The type that leads up to this run, unless a hyphen joins it to an earlier mention's sequence.
+fn Scan.type_before(self, at: Size, lead: Lead) -> Text? {
+  code = try lead.case_type
+  if lead.is_joined and @bare_number_at(at - 1) is not none { none } else { code }
 }
 
 // This run is the sequence of a mention that the list covers.

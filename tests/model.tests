@@ -79,13 +79,15 @@ fn Model.type_after(self, sequence: Span) -> Text? {
   if code == "CV" or code == "CR" { code } else { none }
 }
 
-fn Model.mention(self, year: Span, sequence: Span) -> Mention? {
+fn Model.mention(self, year: Span, sequence: Span, earlier: [Mention]) -> Mention? {
   bare = docket.parse(@text(year.start, sequence.end), window) catch _ { return none }
   office = @office(year)
   (word, has_label) = @just_before(year.start, office, true)
   before = @code(word.start, word.end)
-  code =
-    bare.case_type else (if @wanted.has(before) { before } else { @type_after(sequence) }) else ""
+  is_neighbors =
+    is_hyphen(@at(word.start - 1)) and earlier.any(other => other.sequence.end == word.start - 1)
+  counts = @wanted.has(before) and not is_neighbors
+  code = bare.case_type else (if counts { before } else { @type_after(sequence) }) else ""
 
   prefix = if office is some(span) { "{@text(span.start, span.end)}:" } else { "" }
   digits = @text(sequence.start, sequence.end)
@@ -108,7 +110,7 @@ fn Model.mentions(self) -> List<Mention> {
 
   var mentions = List<Mention>()
   for at in 1..runs.size {
-    if @mention(runs[at - 1], runs[at]) is some(mention) { mentions.push(mention) }
+    if @mention(runs[at - 1], runs[at], mentions) is some(mention) { mentions.push(mention) }
   }
 
   mentions
