@@ -263,3 +263,20 @@ test "excerpts are the same whatever a covered sequence is, and however long" {
     "-cv-9, 24-cv-*****; 24-cv-6 and so on",
   ]
 }
+
+test "a covered sequence isn't the next mention's office" {
+  text = "1:24-cv-123:24-cv-123 hearing"
+  masked = "1:24-cv-*****:24-cv-***** hearing"
+  expect redacted(text) == masked
+  expect found(text) == "1:2024-cv-***** 2024-cv-*****"
+  expect excerpts_of(text, listed) == [masked, masked]
+
+  expect masks("1:24-cv-[123]:24-cv-777")
+  expect found("1:24-cv-123:24-cv-777") == "1:2024-cv-***** 2024-cv-00777"
+}
+
+test "only a covered sequence stops being an office, so a chain is read from its start" {
+  expect masks("1:24-cv-[123]:24-cv-[123]:CV-24-[123]:24-cr-[45]:24-[123]")
+  expect masks("2:24-cv-123:24-cv-123:24-cv-123")
+  expect masks("24-cv-[123]:24-cv-7:24-cv-123:24-cr-[45]:24-cv-[123]")
+}
