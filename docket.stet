@@ -85,7 +85,7 @@ pub fn find(
   }
 
   claim every at in 0..scan.runs.size {
-    if scan.is_covered_at(at) and not scan.would_leak(at) {
+    if scan.is_covered_at(at) and not scan.is_covered_at(at - 1) {
       any each in result { scan.gives(at, each.number) }
     }
   }

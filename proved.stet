@@ -260,7 +260,8 @@ pub proof fn mentions_are_what_parse_reads(scan: Scan, at: Size, stretch: Str) {
 }
 
 // No misread word can get a listed case published, if its type is between its year and its
-// sequence. If it's listed with an office, the digits before its year have to be that office.
+// sequence. If it's listed with an office, the digits before its year have to be that office, or
+// else be masked, since a reader then sees no other office.
 pub proof fn a_listed_case_is_never_missed(
   scan: Scan,
   at: Size,
@@ -275,7 +276,10 @@ pub proof fn a_listed_case_is_never_missed(
   require parse(stretch, scan.window) returns bare
     and bare.case_type is not none
     and bare.may_be_same_case(case)
-  require case.office is none or at < 2 or case.office == value(scan.runs[at - 2].digits)
+  require case.office is none
+    or at < 2
+    or case.office == value(scan.runs[at - 2].digits)
+    or scan.is_covered_at(at - 2)
   claim if scan.mention_at(at) returns _ { scan.is_covered_at(at) }
 
   mentions_are_what_parse_reads(scan, at, stretch)

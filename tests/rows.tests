@@ -32,6 +32,7 @@ table Separator | text: Str {
   comma         | ", "
   label         | " No. "
   line_feed     | "\n"
+  colon         | ":"
 }
 
 data Entry { spelling: Spelling, is_civil: Bool, sequence: Sequence, separator: Separator }
@@ -47,8 +48,12 @@ test "each number in a row is masked and found as if it stood alone" (row: List<
     alone = entry.spelled(entry.sequence.digits)
     number = cases.mark(docket.parse(alone, window))
     shown = if number.is_sealed { entry.spelled("*****") } else { alone }
-    text.add("{alone}{entry.separator.text}")
-    redacted.add("{shown}{entry.separator.text}")
+
+    // Digits that are left showing before a colon really are the next number's office.
+    is_office = entry.separator == :colon and shown.ends_with(entry.sequence.digits)
+    separator = if is_office { ": " } else { entry.separator.text }
+    text.add("{alone}{separator}")
+    redacted.add("{shown}{separator}")
     numbers.push(docket.write(number))
   }
 
