@@ -69,7 +69,7 @@ fn main() {
 Both take any text, and neither fails. The *wanted* case types are civil, criminal and any `other_types` that you name, in either letter case. Time grows with the size of the text plus that of the list.
 
 **A mention** is two whole runs of digits that `parse` would read, with what's between them, as a year and a sequence. It may break across lines, and no character around it hides it.
-- Its office is digits and a colon that touch its year, or touch a wanted type just before its year, as in `3:CV-05-1234`.
+- Its office is digits and a colon that touch its year, or touch a wanted type just before its year, as in `3:CV-05-1234`. A covered sequence is never an office, so the mention after it has none.
 - Its case type is the one between its year and its sequence. Failing that, it's a wanted type just before it on its line, and then a civil or criminal type that a hyphen joins to its sequence. Otherwise it has none.
 - "Just before" skips blanks, periods, hyphens, colons, `#`, labels and the mention's office.
 - A word that a hyphen joins to one mention's sequence never counts as a type just before a later mention. So `24-45-cr 24-123-cv` is a criminal case and a civil one.
@@ -131,9 +131,9 @@ Most of these are in proved.stet, grammar.stet defines a valid number, and menti
 
 In running text, **it isn't proved that a sealed case is hidden wherever it appears.** These rules are about mentions, so they say nothing of a spelling that isn't one, such as `24_cv_123`. And whether a mention is covered can depend on an office or a type that's read from beside it, as in `CV 24-123`. That reading is only tested.
 - **Mentions.** Two neighboring runs of digits are a mention exactly when `parse` reads them with what's between them. The mention has the year, the sequence and any case type that `parse` gives.
-- **Listed cases.** A mention of a listed case is always covered if its type stands between its year and its sequence, as in `1:24-cv-123`. If the case is listed with an office, that's only proved where the last digits before the year, if any, are that office.
+- **Listed cases.** A mention of a listed case is always covered if its type stands between its year and its sequence, as in `1:24-cv-123`. If the case is listed with an office, that's only proved where the last digits before the year, if any, are that office or are masked.
 - **Redacting.** The result is the text with five stars for each covered mention's sequence, and no other change.
-- **Finding.** Each found number is that of a mention, has no judges, and is sealed exactly when it's covered. None takes its year or its office from a covered mention's sequence. A covered mention's number is found at least once, unless it would do that.
+- **Finding.** Each found number is that of a mention, has no judges, and is sealed exactly when it's covered. None takes its year or its office from a covered mention's sequence. A covered mention's number is found at least once, unless its year is a covered sequence.
 - **Excerpts.** Each is worked out from nothing but the redacted text and the place of a mention of its number, so it tells no more of a covered sequence than redacting does. It never has part of a character, a line break, or any white space but plain spaces. Which characters it keeps is only tested.
 
 The proofs stop at the package's calls. They can't show that grammar.stet matches what courts write, or that you seal the right numbers, and they don't cover what you do with a number's original text.

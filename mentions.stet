@@ -29,25 +29,23 @@ fn Scan.bare_number_at(self, at: Int) -> DocketNumber? {
   reading.read_number(capitals, @window) catch _ { return none }
 }
 
-// The bare number at this run, with what the text beside it adds.
-pub fn Scan.mention_at(self, at: Size) -> Mention? {
+// The bare number at this run, with what the text beside it adds. `follows_covered` says that the
+// run before its year is a covered sequence, which is never an office.
+pub fn Scan.read_mention(self, at: Size, follows_covered: Bool) -> Mention? {
   claim if result is some(mention) {
     0 < at < @runs.size - 1 and not mention.number.is_sealed and mention.number.judges.is_empty()
   }
 
   claim if result is some(mention) and mention.number.office is some(office) {
-    at >= 2 and office == value(@runs[at - 2].digits)
+    at >= 2 and not follows_covered and office == value(@runs[at - 2].digits)
   }
 
   bare = try @bare_number_at(at)
   year = @runs[at - 1]
 
   // Digits that are too large for an office mustn't hide the mention, so it then has none.
-  office: Natural? = if at >= 2 and context.follows_office(year.gap, @wanted) {
-    @runs[at - 2].digits.bytes.parse_digits(10)
-  } else {
-    none
-  }
+  has_office = at >= 2 and not follows_covered and context.follows_office(year.gap, @wanted)
+  office: Natural? = if has_office { @runs[at - 2].digits.bytes.parse_digits(10) } else { none }
 
   first = if office is not none and year.gap == ":" { at - 2 } else { at - 1 }
   lead = context.read_lead(@runs[first].gap, @wanted)
@@ -67,7 +65,15 @@ fn Scan.type_before(self, at: Size, lead: Lead) -> Text? {
 
 // This run is the sequence of a mention that the list covers.
 pub spec fn Scan.is_covered_at(self, at: Int) -> Bool {
-  0 <= at < @runs.size and @mention_at(at) is some(mention) and @cases.covers(mention.number)
+  decreases at
+
+  0 <= at < @runs.size
+    and @read_mention(at, @is_covered_at(at - 2)) is some(mention)
+    and @cases.covers(mention.number)
+}
+
+pub spec fn Scan.mention_at(self, at: Size) -> Mention? {
+  @read_mention(at, @is_covered_at(at - 2))
 }
 
 // The text of the first runs, with five stars for each covered sequence.
@@ -79,14 +85,23 @@ pub spec fn Scan.masked(self, count: Int) -> [u8] {
   @masked(count - 1) + run.gap.bytes + shown
 }
 
+// The flags say which of the first runs are covered sequences.
+spec fn Scan.are_covered(self, flags: [Bool], count: Int) -> Bool {
+  flags.size == @runs.size
+    and every at, flag in flags { flag == (at < count and @is_covered_at(at)) }
+}
+
 pub fn Scan.redact(self) -> Text {
   claim result == @masked(@runs.size)
 
-  var redacted = ""
+  var redacted = "", is_covered = List.filled(@runs.size, false)
   for at, run in @runs {
-    is_covered = @mention_at(at) is some(mention) and @cases.covers(mention.number)
+    invariant redacted == @masked(at) and @are_covered(is_covered, at)
+
+    is_covered[at] = @read_mention(at, at >= 2 and is_covered[at - 2]) is some(mention)
+      and @cases.covers(mention.number)
     redacted.add(run.gap)
-    redacted.add(if is_covered { writing.mask } else { run.digits })
+    redacted.add(if is_covered[at] { writing.mask } else { run.digits })
   }
 
   redacted
@@ -142,13 +157,13 @@ pub fn Scan.find(self) -> List<Found> {
   claim every each in result { excerpts.is_one_line(each.excerpt) }
 
   claim every at in 0..@runs.size {
-    if @is_covered_at(at) and not @would_leak(at) {
+    if @is_covered_at(at) and not @is_covered_at(at - 1) {
       any each in result { @gives(at, each.number) }
     }
   }
 
-  all = @candidates()
-  redacted = @redacted(all)
+  (all, is_covered) = @candidates()
+  redacted = @redacted(is_covered)
   var found = List<Found>()
   for index, candidate in all {
     invariant every each in found {
@@ -160,13 +175,13 @@ pub fn Scan.find(self) -> List<Found> {
     invariant every each in found { excerpts.is_one_line(each.excerpt) }
 
     invariant every done in all[..index] {
-      if @is_covered_at(done.at) and not @would_leak(done.at) {
+      if @is_covered_at(done.at) and not @is_covered_at(done.at - 1) {
         any each in found { @gives(done.at, each.number) }
       }
     }
 
     if is_displaced(all, index) { continue }
-    prove not @would_leak(candidate.at)
+    prove not @is_covered_at(candidate.at - 1)
     found.push(@with_excerpt(candidate, redacted))
   }
 
@@ -189,13 +204,17 @@ spec fn Scan.are_candidates(self, all: [Candidate], count: Int) -> Bool {
     })
 }
 
-fn Scan.candidates(self) -> List<Candidate> {
-  claim @are_candidates(result, @runs.size)
+// Also says which runs are covered, so that cutting excerpts needn't read each mention again.
+fn Scan.candidates(self) -> (List<Candidate>, List<Bool>) {
+  claim @are_candidates(result.0, @runs.size) and @are_covered(result.1, @runs.size)
 
-  var all = List<Candidate>()
+  var all = List<Candidate>(), is_covered = List.filled(@runs.size, false)
   for at, run in @runs {
-    mention = @mention_at(at) else continue
+    invariant @are_candidates(all, at) and @are_covered(is_covered, at)
+
+    mention = @read_mention(at, at >= 2 and is_covered[at - 2]) else continue
     marked = @cases.mark(mention.number)
+    is_covered[at] = marked.is_sealed
     is_wanted = marked.case_type is some(code) and @wanted.has(code)
     if marked.is_sealed or is_wanted or mention.has_label {
       has_blank = run.gap.chars.any(c => c.is_space())
@@ -203,7 +222,7 @@ fn Scan.candidates(self) -> List<Candidate> {
     }
   }
 
-  all
+  (all, is_covered)
 }
 
 // The redacted text, and where each run's digits or stars are in it. Excerpts are cut from this.
@@ -228,21 +247,9 @@ spec fn Scan.is_redacted(self, text: Str, spans: [Span], count: Int) -> Bool {
     })
 }
 
-// The candidates already say which runs are covered, so this needn't read each mention again.
-fn Scan.redacted(self, all: [Candidate]) -> Redacted {
-  proved require @are_candidates(all, @runs.size)
+fn Scan.redacted(self, is_covered: [Bool]) -> Redacted {
+  proved require @are_covered(is_covered, @runs.size)
   claim @is_redacted(result.text, result.spans, @runs.size)
-
-  var is_covered = List.filled(@runs.size, false)
-  for index, each in all {
-    invariant every at in 0..@runs.size {
-      if is_covered[at] { @is_covered_at(at) }
-    }
-
-    invariant every done in all[..index] { is_covered[done.at] == @is_covered_at(done.at) }
-
-    is_covered[each.at] = each.number.is_sealed
-  }
 
   var text = "", spans = List<Span>()
   for at, run in @runs {
@@ -288,7 +295,7 @@ fn shares_digits(earlier: Candidate, later: Candidate) -> Bool {
 }
 
 // A covered one wins even against a later one that's covered and has no blank. That one would show
-// the earlier one's sequence, as its year or its office.
+// the earlier one's sequence as its year.
 fn earlier_is_better(earlier: Candidate, later: Candidate) -> Bool {
   if earlier.number.is_sealed { return true }
   if later.number.is_sealed { return false }

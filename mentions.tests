@@ -173,9 +173,9 @@ test "of two that share digits, finding gives a covered one, then one with no bl
 
 test "an office is among a mention's digits" {
   expect found("9:30 CV 1:24-cv-777") == "1:2024-cv-00777"
-  expect found("24-cv-123:24-cv-777") == "2024-cv-*****"
-  expect found("24-cv-123:CV-24-777") == "2024-cv-*****"
-  expect found("24-cv-123: 24-cv-777") == "2024-cv-***** 2024-cv-00777"
+  expect found(each("24-cv-123:24-cv-777", "24-cv-123:CV-24-777"), cases: []) == "2024-cv-00123"
+  expect found("24-cv-123{each(":24-cv-777", ":CV-24-777", ": 24-cv-777")}")
+    == "2024-cv-***** 2024-cv-00777"
 }
 
 test "only a mention that could be found displaces another, even if it's displaced itself" {
@@ -187,7 +187,7 @@ test "only a mention that could be found displaces another, even if it's displac
 
 test "a covered sequence isn't shown as the year or the office of another covered mention" {
   expect found("24 Cr. 45-2", cases: ["24-cr-45", "45-cr-2"]) == "2024-cr-*****"
-  expect found("24 Cr. 45:24-cr-45") == "2024-cr-*****"
+  expect found("24 Cr. 45:24-cr-45") == "2024-cr-***** 2024-cr-*****"
 }
 
 test "finding and redacting have the limits that README.md gives" {

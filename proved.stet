@@ -247,7 +247,7 @@ pub proof fn mentions_are_what_parse_reads(scan: Scan, at: Size, stretch: Str) {
   require 0 < at < scan.runs.size - 1
   require stretch
     == scan.runs[at - 1].digits.bytes + scan.runs[at].gap.bytes + scan.runs[at].digits.bytes
-  claim if scan.mention_at(at) returns found {
+  claim if scan.read_mention(at, scan.is_covered_at(at - 2)) returns found {
     (found is not none) == (parse(stretch, scan.window) returns _)
   }
 
@@ -280,7 +280,7 @@ pub proof fn a_listed_case_is_never_missed(
     or at < 2
     or case.office == value(scan.runs[at - 2].digits)
     or scan.is_covered_at(at - 2)
-  claim if scan.mention_at(at) returns _ { scan.is_covered_at(at) }
+  claim if scan.read_mention(at, scan.is_covered_at(at - 2)) returns _ { scan.is_covered_at(at) }
 
   mentions_are_what_parse_reads(scan, at, stretch)
 }

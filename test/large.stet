@@ -73,6 +73,17 @@ fn finds_in_long_texts() -> Bool {
       == ["1:2024-cv-*****"]
 }
 
+// Whether each mention has an office depends on all of those before it.
+fn reads_a_chain_of_colons() -> Bool {
+  cases = SealedCases([docket.parse("1:24-cv-123", window)])
+  chain = "1{":24-cv-123".repeat(200_000)}"
+  found = docket.find(chain, window, cases)
+
+  docket.redact(chain, window, cases) == "1{":24-cv-*****".repeat(200_000)}"
+    and found.size == 200_000
+    and found[1..].all(each => docket.write(each.number) == "2024-cv-*****")
+}
+
 fn cuts_excerpts_from_one_long_line() -> Bool {
   found = docket.find("24-cv-7, ".repeat(200_000), window, SealedCases())
   found.size == 200_000
@@ -105,6 +116,7 @@ fn main() {
   if not redacts_a_large_calendar() { panic("a large calendar came out wrong") }
   if not looks_up_near_misses() { panic("a case that isn't on the list was covered") }
   if not finds_in_long_texts() { panic("a mention in a long text was misread") }
+  if not reads_a_chain_of_colons() { panic("a mention in a chain of colons was misread") }
   if not cuts_excerpts_from_one_long_line() { panic("an excerpt from a long line is wrong") }
   if not masks_excerpts_from_one_long_line() { panic("a covered mention's excerpt is wrong") }
   if not gives_a_long_mention_whole() { panic("a long mention's excerpt is wrong") }

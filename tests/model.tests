@@ -81,7 +81,9 @@ fn Model.type_after(self, sequence: Span) -> Text? {
 
 fn Model.mention(self, year: Span, sequence: Span, earlier: [Mention]) -> Mention? {
   bare = docket.parse(@text(year.start, sequence.end), window) catch _ { return none }
-  office = @office(year)
+  var office = @office(year)
+  if earlier.any(other => other.is_covered and other.sequence == office) { office = none }
+
   (word, has_label) = @just_before(year.start, office, true)
   before = @code(word.start, word.end)
   is_neighbors =
