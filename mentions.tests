@@ -185,6 +185,20 @@ test "only a mention that could be found displaces another, even if it's displac
   expect found("21-cv-22 cv 23-cv-24") == "2021-cv-00022 2023-cv-00024"
 }
 
+test "a lookalike between two numbers doesn't cost the second its place" {
+  expect found("Nos. 24-cv-45\u{2013}24-cv-47", cases: []) == "2024-cv-00045 2024-cv-00047"
+  expect found("24-cv-45\u{2014}2:24-cv-777", cases: []) == "2024-cv-00045 2:2024-cv-00777"
+  expect found("Civil No. 24 Civ. 45\nCivil No. 24 Civ. 46", cases: [])
+    == "2024-cv-00045 2024-cv-00046@2"
+}
+
+test "a covered mention displaces another even if it's left out itself" {
+  text = "24-cr-45-24-cv-7"
+  expect found(text, cases: ["24-cr-45"]) == "2024-cr-***** 2024-cv-00007"
+  expect found(text, cases: ["24-cr-45", "45-24"]) == "2024-cr-*****"
+  expect docket.redact(text, window, listing(["24-cr-45", "45-24"])) == "24-cr-*****-*****-cv-7"
+}
+
 test "a covered sequence isn't shown as the year or the office of another covered mention" {
   expect found("24 Cr. 45-2", cases: ["24-cr-45", "45-cr-2"]) == "2024-cr-*****"
   expect found("24 Cr. 45:24-cr-45") == "2024-cr-***** 2024-cr-*****"
