@@ -85,9 +85,11 @@ pub fn find(
   }
 
   claim every at in 0..scan.runs.size {
-    if scan.is_covered_at(at) and not scan.is_covered_at(at - 1) {
-      any each in result { scan.gives(at, each.number) }
-    }
+    if scan.is_covered_at(at) and not scan.is_covered_at(at - 1) { scan.is_among(at, result) }
+  }
+
+  claim every at in 0..scan.runs.size {
+    if scan.is_sought_at(at) { scan.is_among(at, result) or scan.gives_way(at, result) }
   }
 
   claim every each in result { excerpts.is_one_line(each.excerpt) }

@@ -126,6 +126,45 @@ pub spec fn Scan.would_leak(self, at: Size) -> Bool {
     and (@is_covered_at(at - 1) or (mention.number.office is not none and @is_covered_at(at - 2)))
 }
 
+// The mention at this run is covered, or has a wanted type or a label.
+pub spec fn Scan.is_sought_at(self, at: Size) -> Bool {
+  @mention_at(at) is some(mention)
+    and (@is_covered_at(at)
+      or mention.has_label
+      or (mention.number.case_type is some(code) and @wanted.has(code)))
+}
+
+pub spec fn Scan.is_among(self, at: Size, found: [Found]) -> Bool {
+  any each in found { @gives(at, each.number) }
+}
+
+// The later mention's year or office is the earlier one's sequence.
+pub spec fn Scan.overlaps(self, earlier: Size, later: Size) -> Bool {
+  @mention_at(later) is some(mention)
+    and (earlier == later - 1 or (earlier == later - 2 and mention.number.office is not none))
+}
+
+pub spec fn Scan.has_blank_at(self, at: Size) -> Bool {
+  @runs.get(at) is some(run) and run.gap.chars.any(c => c.is_space())
+}
+
+// A covered mention is better, then one with no blank, then the earlier. Of two covered ones it's
+// always the earlier.
+pub spec fn Scan.is_better(self, at: Size, other: Size) -> Bool {
+  if @is_covered_at(at) != @is_covered_at(other) { return @is_covered_at(at) }
+  if @is_covered_at(at) or @has_blank_at(at) == @has_blank_at(other) { return at < other }
+  @has_blank_at(other)
+}
+
+// The mention at this run shares digits with a better one that's found or covered.
+pub spec fn Scan.gives_way(self, at: Size, found: [Found]) -> Bool {
+  any other in 0..@runs.size {
+    (@overlaps(other, at) or @overlaps(at, other))
+      and @is_better(other, at)
+      and (@is_covered_at(other) or @is_among(other, found))
+  }
+}
+
 // Where this run's digits or stars start in the redacted text.
 pub spec fn Scan.masked_start(self, at: Int) -> Int {
   run = @runs.get(at) else return 0

@@ -33,6 +33,8 @@ table Separator | text: Str {
   label         | " No. "
   line_feed     | "\n"
   colon         | ":"
+  hyphen        | "-"
+  dash          | "\u{2013}"
 }
 
 data Entry { spelling: Spelling, is_civil: Bool, sequence: Sequence, separator: Separator }
@@ -44,14 +46,17 @@ fn Entry.spelled(self, sequence: Str) -> Text {
 test "each number in a row is masked and found as if it stood alone" (row: List<Entry>) {
   cases = SealedCases(listed.map(text => docket.parse(text, window)))
   var text = "", redacted = "", numbers = List<Text>()
-  for entry in row {
+  for at, entry in row {
     alone = entry.spelled(entry.sequence.digits)
     number = cases.mark(docket.parse(alone, window))
     shown = if number.is_sealed { entry.spelled("*****") } else { alone }
 
     // Digits that are left showing before a colon really are the next number's office.
     is_office = entry.separator == :colon and shown.ends_with(entry.sequence.digits)
-    separator = if is_office { ": " } else { entry.separator.text }
+
+    // And a type that a hyphen joins to this sequence really isn't the next number's.
+    is_joined = entry.separator is :hyphen | :dash and row.get(at + 1)?.spelling == :type_first
+    separator = entry.separator.text + if is_office or is_joined { " " } else { "" }
     text.add("{alone}{separator}")
     redacted.add("{shown}{separator}")
     numbers.push(docket.write(number))
