@@ -16,8 +16,9 @@
 8. Neither finding nor redacting ever shows a covered mention's sequence, or its length. That includes showing it as another number's year or office, or in an excerpt.
 9. Redacting changes nothing but the sequences of covered mentions.
 10. A list of sealed cases covers every number that may be the same case as one on it, and never gives out a sequence.
-11. Finding and redacting never fail, and their time grows with the size of the text plus that of the list.
+11. Finding and redacting never fail, and their time grows with the size of the text plus that of the list, even on one long chain of numbers.
 12. An excerpt always fits on one line, and never has part of a character.
+13. A mention that's covered, or has a wanted type or a label, is left out only if it shares digits with a better one that's found or covered.
 
 ## Other rules
 - A redacted form doesn't read back. `parse` refuses it.
@@ -35,8 +36,7 @@
 - A mention's office counts among its digits, so finding gives only `1:2024-cv-00777` for `9:30 CV 1:24-cv-777`.
 - Of two covered mentions that share digits, finding gives the earlier, even if only the later has no blank. So with both on the list, `24 Cr. 45-2` gives just `2024-cr-*****`.
 - The type that an office touches needn't be on the year's line. So `3:CV-` at the end of one line, and `24-123` on the next, is office 3 with no case type.
-- A covered sequence can serve as the next mention's year. That mention is never found, but it can be masked, or displace a third. The hint that this gives, that the sequence can pass for a year, is an accepted limit of rule 8.
-- A mention that finding leaves out still displaces a worse one that shares its digits.
+- A covered sequence can serve as the next mention's year. That mention is never found. But if it's covered, it's masked and can displace a third, and a word that's joined to its own sequence is no later mention's type. The hint that this gives, that the sequence can pass for a year, is an accepted limit of rule 8.
 - A word is joined to a sequence only if one hyphen is all that stands between them. So the CR of `24-45-ABC-CR 24-123` or `24-45 CR 24-123` is still the second number's type.
 - Digits that are too large for an office aren't one, so the mention after them has none.
 - Beside a mention, a type or a label has to be a whole word. An accented Latin letter or a ligature is part of its word, so `24-123-Crémieux` isn't a criminal case. Any other character that isn't an ASCII letter ends a word.

@@ -76,7 +76,7 @@ Both take any text, and neither fails. The *wanted* case types are civil, crimin
 
 **Redacting** replaces the sequence of each covered mention, leading zeros included. All else stays byte for byte, even judges' initials, which `write` would leave out.
 
-**Finding** gives numbers without judges, in the text's order, with repeats. Each has the line that its year is on, and lines count from 1 and end at line feeds. It gives each covered mention, sealed, and each other one that has a wanted type, or a label just before it on its line. But it leaves out any of those that shares digits with a better one, as in `9:30 CV 24-777`. A covered one is better, then one with no blank between its year and its sequence, then the earlier. Of two covered ones it's always the earlier, since the later would show the earlier's sequence.
+**Finding** gives numbers without judges, in the text's order, with repeats. Each has the line that its year is on, and lines count from 1 and end at line feeds. It gives each covered mention, sealed, and each other one that has a wanted type, or a label just before it on its line. But it leaves out any of those that shares digits with a better one that's found or covered, as in `9:30 CV 24-777`. A covered one is better, then one with no blank between its year and its sequence, then the earlier. Of two covered ones it's always the earlier, since the later would show the earlier's sequence.
 
 **An excerpt** shows a found number in its surroundings, so you can weed out a lookalike such as `ECF No. 12-3` without opening the text.
 - It's cut from the redacted text, and otherwise has the text's own spelling. So each covered sequence is `*****`, and counts as five characters.
@@ -88,7 +88,7 @@ Both take any text, and neither fails. The *wanted* case types are civil, crimin
 - **An excerpt hides no more than redacting does.** It can show a sealed case's judges and parties, and any sequence that the limits below leave unmasked.
 - **Shorthand isn't a mention.** In `24-cv-122, -123`, the `123` is neither found nor redacted. Nor is a number that `parse` wouldn't read from its year to its sequence, such as `24/123`, or one that a page's header or a line's number breaks in two.
 - **A nearby word or number can be misread.** With `1:24-cv-123` on the list, `Criminal 24-123` and `9:24-cv-123` are other cases, even if that word was a heading and that digit an item's number. So they aren't redacted. It can go the other way too: with `24-cr-45` on the list, `pages 24-45` is.
-- **A covered sequence can be read as the year of the next mention,** which hints at it. With `24-cr-45` on the list, `24-cr-45-24-cv-7` has the mention `45-24`, so `24-cv-7` isn't found. It would be after a sequence that couldn't pass for a year.
+- **A covered sequence can be read as the year of the next mention,** which hints at it. With `24-cr-45` on the list, `24-cr-45-24-cv-7` has the mention `45-24`. If that's listed too, the `24` is masked and `24-cv-7` isn't found. It would be after a sequence that couldn't pass for a year.
 - **A found number may have fewer parts than `parse` would give.** `No. 24-7 (Crim.)` has no case type here.
 
 ## Styles
@@ -133,7 +133,7 @@ In running text, **it isn't proved that a sealed case is hidden wherever it appe
 - **Mentions.** Two neighboring runs of digits are a mention exactly when `parse` reads them with what's between them. The mention has the year, the sequence and any case type that `parse` gives.
 - **Listed cases.** A mention of a listed case is always covered if its type stands between its year and its sequence, as in `1:24-cv-123`. If the case is listed with an office, that's only proved where the last digits before the year, if any, are that office or are masked.
 - **Redacting.** The result is the text with five stars for each covered mention's sequence, and no other change.
-- **Finding.** Each found number is that of a mention, has no judges, and is sealed exactly when it's covered. None takes its year or its office from a covered mention's sequence. A covered mention's number is found at least once, unless its year is a covered sequence.
+- **Finding.** Each found number is that of a mention, has no judges, and is sealed exactly when it's covered. None takes its year or its office from a covered mention's sequence. A covered mention's number is found at least once, unless its year is a covered sequence. So is that of any other mention with a wanted type or a label, unless it shares digits with a better one that's found or covered.
 - **Excerpts.** Each is worked out from nothing but the redacted text and the place of a mention of its number, so it tells no more of a covered sequence than redacting does. It never has part of a character, a line break, or any white space but plain spaces. Which characters it keeps is only tested.
 
 The proofs stop at the package's calls. They can't show that grammar.stet matches what courts write, or that you seal the right numbers, and they don't cover what you do with a number's original text.
@@ -146,8 +146,8 @@ A year that you pass to `PivotWindow` is checked in your own code, which panics 
 - That `write` uses the form and the short years that you chose, which letters it puts in lower case, and a `Style`'s defaults.
 - That a caller has no other way to a sealed sequence. Only number.stet can open the seal, and test/no_way_in.sh holds it to a list of what it may offer. That script also tries to read the sequence, to unseal a number, and to put one in a string, a log, JSON, a failure or a Map's key, and to read or print a list of sealed cases, and expects the compiler to refuse each.
 - That `trace`, a panic, a failed test and `stet eval` show nothing of a sealed sequence. test/debug_output.sh compares what they print for two different ones.
-- Which office, case type and label a mention gets from the text beside it. Which uncovered mentions are found, and the order, the repeats and the lines of what's found. tests/model.tests compares these with a slow model.
+- Which office, case type and label a mention gets from the text beside it. That no other uncovered mention is found, and the order, the repeats and the lines of what's found. tests/model.tests compares these with a slow model, and tests/rows.tests expects numbers that stand side by side to be read as they would be alone.
 - How an excerpt is cut: that it has the whole mention, where its sides stop, and that its white space is merged and trimmed. The same model checks that.
-- The time that finding and redacting take. test/large.stet runs 200,000 lines against 100,000 cases, and one line of 200,000 mentions.
+- The time that finding and redacting take. test/large.stet runs 200,000 lines against 100,000 cases, one line of 200,000 mentions, and chains of as many that colons or hyphens join.
 - That demo/main.stet redacts every record of a sealed case.
 - The examples on this page, which test/readme.sh runs in a project of its own.

@@ -196,13 +196,16 @@ pub fn Scan.find(self) -> List<Found> {
   claim every each in result { excerpts.is_one_line(each.excerpt) }
 
   claim every at in 0..@runs.size {
-    if @is_covered_at(at) and not @is_covered_at(at - 1) {
-      any each in result { @gives(at, each.number) }
-    }
+    if @is_covered_at(at) and not @is_covered_at(at - 1) { @is_among(at, result) }
+  }
+
+  claim every at in 0..@runs.size {
+    if @is_sought_at(at) { @is_among(at, result) or @gives_way(at, result) }
   }
 
   (all, is_covered) = @candidates()
   redacted = @redacted(is_covered)
+  is_found = choose(all)
   var found = List<Found>()
   for index, candidate in all {
     invariant every each in found {
@@ -213,31 +216,39 @@ pub fn Scan.find(self) -> List<Found> {
 
     invariant every each in found { excerpts.is_one_line(each.excerpt) }
 
-    invariant every done in all[..index] {
-      if @is_covered_at(done.at) and not @is_covered_at(done.at - 1) {
-        any each in found { @gives(done.at, each.number) }
-      }
+    invariant every done in 0..index {
+      if is_found[done] { @is_among(all[done].at, found) }
     }
 
-    if is_displaced(all, index) { continue }
-    prove not @is_covered_at(candidate.at - 1)
+    if not is_found[index] { continue }
+    proof @undisplaced_leaks_nothing(all, is_found, index)
     found.push(@with_excerpt(candidate, redacted))
+  }
+
+  prove every index in 0..all.size {
+    if not is_found[index] {
+      @gives_way(all[index].at, found)
+        and (if @is_covered_at(all[index].at) { @is_covered_at(all[index].at - 1) })
+    }
+  } by {
+    @displaced_gives_way(all, is_found, index, found)
   }
 
   found
 }
 
-// A mention that's found unless a better one shares its digits. It's sealed if it's covered.
+// A mention that's found unless another displaces it. It's sealed if it's covered.
 data Candidate { number: DocketNumber, line: Int, at: Size, has_blank: Bool }
 
-// They're mentions among the first runs, in order, and no covered one is missing.
+// They're mentions among the first runs, in order, and none that's sought is missing.
 spec fn Scan.are_candidates(self, all: [Candidate], count: Int) -> Bool {
   (every each in all { each.at < count and @gives(each.at, each.number) })
+    and (every each in all { each.has_blank == @has_blank_at(each.at) })
     and (every later in 0..all.size {
       every earlier in 0..later { all[earlier].at < all[later].at }
     })
     and (every at in 0..count {
-      if @is_covered_at(at) {
+      if @is_sought_at(at) {
         any each in all { each.at == at }
       }
     })
@@ -317,15 +328,51 @@ fn Scan.with_excerpt(self, candidate: Candidate, redacted: Redacted) -> Found {
   Found { number: candidate.number, line: candidate.line, excerpt }
 }
 
-// A mention has at most three runs, so only the nearest two on each side can share one with it.
-fn is_displaced(all: [Candidate], index: Size) -> Bool {
-  proved require index < all.size
+// Says which candidates are found. They're settled from the best to the worst, since whether one is
+// found decides whether it displaces a worse one.
+fn choose(all: [Candidate]) -> List<Bool> {
+  claim result.size == all.size
+  claim every index in 0..all.size { result[index] != is_displaced(all, result, index) }
+
+  var is_found = List.filled(all.size, false)
+  for rank in 0..3 {
+    invariant are_settled(all, is_found, rank, 0)
+
+    for index, own in all {
+      invariant are_settled(all, is_found, rank, index)
+
+      if own.rank() == rank { is_found[index] = not is_displaced(all, is_found, index) }
+    }
+  }
+
+  is_found
+}
+
+// Each candidate of a better rank, and each of this rank among the first ones, is found unless it's
+// displaced. No other is found yet.
+spec fn are_settled(all: [Candidate], is_found: [Bool], rank: Int, count: Int) -> Bool {
+  is_found.size == all.size and every index, own in all {
+    is_found[index]
+      == ((own.rank() < rank or (own.rank() == rank and index < count))
+        and not is_displaced(all, is_found, index))
+  }
+}
+
+// Only the nearest on each side can share digits with it, since no mention has a colon between its
+// year and its sequence.
+fn is_displaced(all: [Candidate], is_found: [Bool], index: Size) -> Bool {
+  proved require index < all.size, is_found.size == all.size
 
   own = all[index]
-  before = all[..index].last_items(2)
-  after = all[index + 1..].first_items(2)
-  before.any(earlier => shares_digits(earlier, own) and earlier_is_better(earlier, own))
-    or after.any(later => shares_digits(own, later) and not earlier_is_better(own, later))
+  loses_to_earlier = all.get(index - 1) is some(earlier)
+    and (is_found[index - 1] or earlier.number.is_sealed)
+    and shares_digits(earlier, own)
+    and earlier.rank() <= own.rank()
+  loses_to_later = all.get(index + 1) is some(later)
+    and (is_found[index + 1] or later.number.is_sealed)
+    and shares_digits(own, later)
+    and later.rank() < own.rank()
+  loses_to_earlier or loses_to_later
 }
 
 // Says whether the earlier one's sequence is the later one's year or office.
@@ -333,10 +380,35 @@ fn shares_digits(earlier: Candidate, later: Candidate) -> Bool {
   later.at - earlier.at == 1 or (later.at - earlier.at == 2 and later.number.office is not none)
 }
 
-// A covered one wins even against a later one that's covered and has no blank. That one would show
-// the earlier one's sequence as its year.
-fn earlier_is_better(earlier: Candidate, later: Candidate) -> Bool {
-  if earlier.number.is_sealed { return true }
-  if later.number.is_sealed { return false }
-  not earlier.has_blank or later.has_blank
+// The lower is better, and the earlier wins a tie. Covered ones all tie, blank or not, since the
+// later would show the earlier one's sequence as its year.
+fn Candidate.rank(self) -> Int {
+  if @number.is_sealed { 0 } else if @has_blank { 2 } else { 1 }
+}
+
+proof fn Scan.undisplaced_leaks_nothing(self, all: [Candidate], is_found: [Bool], index: Size) {
+  require @are_candidates(all, @runs.size), index < all.size, is_found.size == all.size
+  require not is_displaced(all, is_found, index)
+  claim not @would_leak(all[index].at)
+
+  at = all[index].at
+  prove if @is_covered_at(at - 1) { @is_sought_at(at - 1) }
+  prove if @is_covered_at(at - 1) { index > 0 and all[index - 1].at == at - 1 }
+}
+
+proof fn Scan.displaced_gives_way(
+  self,
+  all: [Candidate],
+  is_found: [Bool],
+  index: Size,
+  found: [Found],
+) {
+  require @are_candidates(all, @runs.size), index < all.size, is_found.size == all.size
+  require every other in 0..all.size {
+    if is_found[other] { @is_among(all[other].at, found) }
+  }
+
+  spec at = all[index].at
+  claim if is_displaced(all, is_found, index) { @gives_way(at, found) }
+  claim if is_displaced(all, is_found, index) and @is_covered_at(at) { @is_covered_at(at - 1) }
 }

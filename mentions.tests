@@ -178,10 +178,11 @@ test "an office is among a mention's digits" {
     == "2024-cv-***** 2024-cv-00777"
 }
 
-test "only a mention that could be found displaces another, even if it's displaced itself" {
+test "a mention that isn't covered displaces another only if it's found itself" {
   expect found("10-24 cv 7") == "2024-cv-00007"
   expect found("10-24-cv-7") == "2010-cv-00024"
-  expect found("21-cv-22-cv-23-cv-24") == "2021-cv-00022"
+  expect found("21-cv-22-cv-23-cv-24") == "2021-cv-00022 2023-cv-00024"
+  expect found("21 cv 22-cv-24-cr-45") == "2021-cv-00022 2024-cr-*****"
   expect found("21-cv-22 cv 23-cv-24") == "2021-cv-00022 2023-cv-00024"
 }
 
@@ -208,8 +209,8 @@ test "finding and redacting have the limits that README.md gives" {
   expect masks("24-cv-122, -123; 24/123; Criminal 24-123; 9:24-cv-123; pages 24-[45]")
   expect found("24-cv-122, -123") == "2024-cv-00122"
   expect found("No. 24-7 (Crim.)") == "2024-00007"
-  expect found("24-cr-45-24-cv-7") == "2024-cr-*****"
-  expect found("24-cv-123-24-cv-7") == "2024-cv-***** 2024-cv-00007"
+  expect found("24-cr-45-24-cv-7", cases: ["24-cr-45", "45-24"]) == "2024-cr-*****"
+  expect found("24-cv-123-24-cv-7", cases: ["24-cv-123", "45-24"]) == "2024-cv-***** 2024-cv-00007"
 }
 
 fn excerpts_of(text: Str, cases: [Text] = []) -> List<Text> {

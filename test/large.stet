@@ -84,6 +84,15 @@ fn reads_a_chain_of_colons() -> Bool {
     and found[1..].all(each => docket.write(each.number) == "2024-cv-*****")
 }
 
+// Whether each mention is found depends on all of those before it.
+fn finds_in_a_chain_of_hyphens() -> Bool {
+  links = [("24-cv-45-", "2024-cv-00045"), ("24-45-cr-", "2024-cr-00045")]
+  links.all(((pattern, number)) => {
+    found = docket.find(pattern.repeat(200_000), window, SealedCases())
+    found.size == 200_000 and found.all(each => docket.write(each.number) == number)
+  })
+}
+
 fn cuts_excerpts_from_one_long_line() -> Bool {
   found = docket.find("24-cv-7, ".repeat(200_000), window, SealedCases())
   found.size == 200_000
@@ -117,6 +126,7 @@ fn main() {
   if not looks_up_near_misses() { panic("a case that isn't on the list was covered") }
   if not finds_in_long_texts() { panic("a mention in a long text was misread") }
   if not reads_a_chain_of_colons() { panic("a mention in a chain of colons was misread") }
+  if not finds_in_a_chain_of_hyphens() { panic("a number in a chain of hyphens was lost") }
   if not cuts_excerpts_from_one_long_line() { panic("an excerpt from a long line is wrong") }
   if not masks_excerpts_from_one_long_line() { panic("a covered mention's excerpt is wrong") }
   if not gives_a_long_mention_whole() { panic("a long mention's excerpt is wrong") }

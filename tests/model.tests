@@ -160,17 +160,19 @@ fn Mention.would_show(self, other: Mention) -> Bool {
   other.is_covered and (@office == other.sequence or @year == other.sequence)
 }
 
+fn Model.is_found(self, mention: Mention, all: [Mention]) -> Bool {
+  not all.any(other => {
+    shares = [other.office, other.year, other.sequence].any(span => mention.has_digits(span))
+    is_better = @rank(other) < @rank(mention) and not other.would_show(mention)
+    mention.would_show(other)
+      or (shares and is_better and (other.is_covered or @is_found(other, all)))
+  })
+}
+
 fn Model.found(self) -> List<(Text, Int, Text)> {
   all = @mentions().filter(each => each.is_listed)
   var found = List<(Text, Int, Text)>()
-  for mention in all {
-    is_displaced = all.any(other => {
-      shares = [other.office, other.year, other.sequence].any(span => mention.has_digits(span))
-      is_better = @rank(other) < @rank(mention) and not other.would_show(mention)
-      mention.would_show(other) or (shares and is_better)
-    })
-
-    if is_displaced { continue }
+  for mention in all.filter(each => @is_found(each, all)) {
     number = if mention.is_covered { mention.number.seal() } else { mention.number }
     line = 1 + @chars[..mention.year.start].count(c => c == '\n')
     found.push((docket.write(number), line, @excerpt(mention)))
