@@ -14,6 +14,12 @@ test "nothing is listed if a sealed record can't be read" {
     == ["no list, since sealed record 2 can't be read: {docket.ParseError.trailing_text}"]
 }
 
+test "a long number doesn't run into its count" {
+  expect case_list([Record { number: "Bankruptcy No. 24-10123" }], window)
+    == ["24-bankruptcy-10123 1 record"]
+  expect case_list([Record { number: "10:1969-cv-123" }], window) == ["10:1969-cv-00123 1 record"]
+}
+
 table Spelling   | text: Str {
   full           | "2:23-mj-04567-DEF"
   type_first     | "2:MJ-2023-4567"
