@@ -20,6 +20,22 @@ test "a long number doesn't run into its count" {
   expect case_list([Record { number: "10:1969-cv-123" }], window) == ["10:1969-cv-00123 1 record"]
 }
 
+test "a line reads back as its case and its count, however long the number is" (
+  office: docket.Natural?,
+  sequence: docket.Natural,
+  repeats: u8,
+) {
+  prefix = if office is some(digits) { "{digits}:" } else { "" }
+  number = "{prefix}{each("24", "1969")}-{each("", "c", "cv", "bankruptcy")}-{sequence}"
+  count = 1 + Int(repeats)
+  line = case_list(List.filled(count, Record { number }), window)[0]
+
+  words = line.words().list()
+  expect docket.parse(words[0], window) == docket.parse(number, window)
+  expect words[1..] == ["{count}", if count == 1 { "record" } else { "records" }]
+  if words[0].size < 16 { expect line[16..].starts_with("{count} ") }
+}
+
 table Spelling   | text: Str {
   full           | "2:23-mj-04567-DEF"
   type_first     | "2:MJ-2023-4567"
