@@ -40,7 +40,7 @@ fn case_list(mentions: [Record], window: PivotWindow) -> List<Text> {
     shown = sealed_cases.mark(number).without_judges()
     text = docket.write(shown, Style { short_years: window })
     count = index + 1 - start
-    lines.push("{text.pad_end(16)}{count.with_noun("record", "records")}")
+    lines.push("{text.pad_end(15)} {count.with_noun("record", "records")}")
     start = index + 1
   }
 
