@@ -251,6 +251,12 @@ test "each error's message names its cause" {
   expect ParseError.all.filter(problem => "{problem}".contains(phrase)) == [cause]
 }
 
+test "the refusal of stray text names all that may follow a sequence" {
+  expect parse("24-123 [x]", window) fails :trailing_text
+  expect "{ParseError.trailing_text}"
+    == "only judges' initials or a civil or criminal case type may follow a docket number's sequence"
+}
+
 test "no error repeats any of the number" {
   problem = each(ParseError.all)
   expect not "{problem}".chars.any(c => c.is_digit())
