@@ -14,7 +14,7 @@ pub table ParseError     | message: Str {
   invalid_year           | "a docket number's year must come before its sequence, and have two digits or be from nineteen hundred to twenty-one ninety-nine"
   missing_sequence       | "a docket number needs a hyphen or a case type after its year, and then a sequence"
   redacted               | "a redacted docket number can't be read"
-  trailing_text          | "only judges' initials may follow a docket number's sequence"
+  trailing_text          | "only judges' initials or a civil or criminal case type may follow a docket number's sequence"
   conflicting_case_types | "a docket number can't have two case types"
   too_large              | "a docket number's office or sequence is too large"
 }
