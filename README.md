@@ -22,6 +22,8 @@ fn main() {
 ```
 
 **Sealing marks one value, and not the case.** Above, `filing` would still be written in full. So would `24-cv-123`, which has no office and so doesn't even equal it. Put the sealed cases on a `SealedCases` list, `mark` every number with it, and publish nothing if a sealed case's text is refused. demo/main.stet does both while it merges some records into a sorted list of cases.
+- Removing repeats can drop a seal, since it may keep the unsealed one of two equal numbers. So mark the numbers afterward.
+- A number followed by `*SEALED*` is refused as redacted, and still needs listing. Take that mark off and list it.
 
 **Comparing can give a sealed sequence away.** A sealed number may be compared with any number. So someone who can try guesses, on it or on a list of sealed cases, can find its sequence, and its neighbors in a sorted list show what it lies between.
 
@@ -87,8 +89,14 @@ Both take any text, and neither fails. The *wanted* case types are civil, crimin
 **Limits.** Read a redacted text before you publish it, and excerpts before you pass them on.
 - **An excerpt hides no more than redacting does.** It can show a sealed case's judges and parties, and any sequence that the limits below leave unmasked.
 - **Shorthand isn't a mention.** In `24-cv-122, -123`, the `123` is neither found nor redacted. Nor is a number that `parse` wouldn't read from its year to its sequence, such as `24/123`, or one that a page's header or a line's number breaks in two.
+- **Other spellings of a type aren't matched.** With `2:23-mj-4567` and `1:24-cv-123` on the list, `23 Mag. 4567` and `24 C 123` aren't redacted, so list each spelling.
+- **Wanting a type can change what's masked, either way.** With `MJ 24-123-CR` on the list, that same text is masked only if `mj` is wanted. With `24-cr-45` on it, `Smith, MJ 24-45` is masked only if `mj` isn't.
 - **A nearby word or number can be misread.** With `1:24-cv-123` on the list, `Criminal 24-123` and `9:24-cv-123` are other cases, even if that word was a heading and that digit an item's number. So they aren't redacted. It can go the other way too: with `24-cr-45` on the list, `pages 24-45` is.
+- **A masked date or page number tells the sequence,** since a reader can guess it. With `24-cr-12` on the list, a December calendar's `2024-12-05` becomes `2024-*****-05`.
 - **A covered sequence can be read as the year of the next mention,** which hints at it. With `24-cr-45` on the list, `24-cr-45-24-cv-7` has the mention `45-24`. If that's listed too, the `24` is masked and `24-cv-7` isn't found. It would be after a sequence that couldn't pass for a year.
+- **A number with a court's code first is found as another number.** `27-CV-24-1234` gives `2027-cv-00024`.
+- **A lookalike can displace a real number.** `9:30 CR 24 CR 777` gives only `9:2030-cr-00024`.
+- **An excerpt keeps control characters,** such as an escape, unless they're white space.
 - **A found number may have fewer parts than `parse` would give.** `No. 24-7 (Crim.)` has no case type here.
 
 ## Styles

@@ -213,6 +213,22 @@ test "finding and redacting have the limits that README.md gives" {
   expect found("24-cv-123-24-cv-7", cases: ["24-cv-123", "45-24"]) == "2024-cv-***** 2024-cv-00007"
 }
 
+test "what's masked has the limits that README.md gives" {
+  expect masks("23 Mag. 4567, 24 C 123")
+  expect masks("Smith, MJ 24-[45]") and masks("Smith, MJ 24-45", ["mj"])
+
+  text = "MJ 24-123-CR"
+  expect docket.redact(text, window, listing([text])) == text
+  expect docket.redact(text, window, listing([text]), ["mj"]) == "MJ 24-*****-CR"
+  expect docket.redact("2024-12-05", window, listing(["24-cr-12"])) == "2024-*****-05"
+}
+
+test "what's found has the limits that README.md gives" {
+  expect found("27-CV-24-1234") == "2027-cv-00024"
+  expect found("9:30 CR 24 CR 777") == "9:2030-cr-00024"
+  expect excerpts_of("\u{1b}24-cv-7\u{0}") == ["\u{1b}24-cv-7\u{0}"]
+}
+
 fn excerpts_of(text: Str, cases: [Text] = []) -> List<Text> {
   docket.find(text, window, listing(cases)).map(each => each.excerpt)
 }

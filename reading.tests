@@ -48,6 +48,7 @@ test "reading has the limits that README.md gives" {
     window,
   ) fails :conflicting_case_types
   expect parse(each("24-cv-1 (O'Brien)", "24-cv-1 (Muñoz)"), window) fails :trailing_text
+  expect parse("1:24-cv-00123-ABC *SEALED*", window) fails :redacted
 }
 
 test "a civil and a criminal case differ when their types follow the sequence" {
