@@ -1,9 +1,7 @@
 # Notes
 
 ## Open questions about the spec
-1. **Is it right to cut excerpts from the redacted text?** The ticket asks for the text's own spelling, which would show any covered sequence in or near the mention. Rules 1 and 8 come first, so today each is `*****`. It counts as five characters, since otherwise where a side stops would tell its length. The alternative is no excerpt for a number that's covered, or near one that is.
-2. **Should an excerpt hide more of a sealed case than redacting does?** Today it doesn't. So a report of what was found can now show a sealed case's judges and parties, and a sequence that isn't read as a covered mention's, such as the shorthand in `24-cv-122, -123`. The alternative is to mask every digit outside the mention, which the ticket's cases rule out, or to leave out the sides of a covered mention, which would only help in part.
-3. **Is the last excerpt in the ticket's case 7 a slip?** The case gives `24-cv-7, 24-cv-7, 24-cv-7,` for both the first and the last. But the last has the same 20 characters before it as the fourth, whose excerpt the case begins with a comma. Today the rule for cutting is followed, so the last is `, 24-cv-7, 24-cv-7, 24-cv-7,`.
+1. **Should a word be the neighbor's when that neighbor's year is a covered sequence?** With `24-cr-45` listed, `24-cr-45-2-CR 24-7` has the mention `45-2`, so the CR is joined to its sequence, and `24-7` has no type and isn't found. After a sequence that couldn't pass for a year, it would be. Today the ticket's rule is followed, and this counts as the hint that's an accepted limit of rule 8. The alternative is to take any digits after a covered sequence and a hyphen for a mention's, just for this rule.
 
 ## Rules that must always hold
 1. A sealed case's sequence never shows up in anything that the package writes, errors included. A number with its sequence first is refused, unless that part can pass for a year. In running text, this covers what's read as a covered mention.

@@ -61,3 +61,6 @@ As before, these follow the written rules but could hurt a user. The window star
 14. **Should README.md warn that removing repeats can drop a seal?** `dedup` and `push_unique` keep the first of two equal numbers. If that's the unsealed one, the case is then written in full. Marking with the list afterward avoids it.
 15. **Should a listed case with no type cover every word?** With `24-1` on the list, a page's header becomes `Case 24-***** Filed 01/05/24 Page ***** of 3`, and finding gives `2024-page-*****`. Like the dates in 5, the masked page number tells the sequence.
 16. **Is a star after a number a sign of redaction?** `parse` refuses `1:24-cv-00123-ABC *SEALED*` with "a redacted docket number can't be read", though its sequence is there. A caller who skips that error as harmless leaves the case off the list.
+
+## What became of them
+The owner has settled all 16 questions. Questions 1, 10 and 11, the word Sealed in 8, the last example in 6 and the demo's bug were fixed. The other answers stay as they are.
