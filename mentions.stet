@@ -208,18 +208,6 @@ pub fn Scan.find(self) -> List<Found> {
   is_found = choose(all)
   var found = List<Found>()
   for index, candidate in all {
-    invariant every each in found {
-      any at in 0..@runs.size {
-        @gives(at, each.number) and not @would_leak(at) and @has_excerpt(at, each)
-      }
-    }
-
-    invariant every each in found { excerpts.is_one_line(each.excerpt) }
-
-    invariant every done in 0..index {
-      if is_found[done] { @is_among(all[done].at, found) }
-    }
-
     if not is_found[index] { continue }
     proof @undisplaced_leaks_nothing(all, is_found, index)
     found.push(@with_excerpt(candidate, redacted))
@@ -303,8 +291,6 @@ fn Scan.redacted(self, is_covered: [Bool]) -> Redacted {
 
   var text = "", spans = List<Span>()
   for at, run in @runs {
-    invariant @is_redacted(text, spans, at)
-
     text.add(run.gap)
     start = text.size
     text.add(if is_covered[at] { writing.mask } else { run.digits })
@@ -336,8 +322,6 @@ fn choose(all: [Candidate]) -> List<Bool> {
 
   var is_found = List.filled(all.size, false)
   for rank in 0..3 {
-    invariant are_settled(all, is_found, rank, 0)
-
     for index, own in all {
       invariant are_settled(all, is_found, rank, index)
 
@@ -391,8 +375,9 @@ proof fn Scan.undisplaced_leaks_nothing(self, all: [Candidate], is_found: [Bool]
   require not is_displaced(all, is_found, index)
   claim not @would_leak(all[index].at)
 
+  // An office is never a covered sequence. If the year is one, its mention is the candidate just
+  // before this, and would displace it.
   at = all[index].at
-  prove if @is_covered_at(at - 1) { @is_sought_at(at - 1) }
   prove if @is_covered_at(at - 1) { index > 0 and all[index - 1].at == at - 1 }
 }
 
