@@ -154,8 +154,8 @@ A year that you pass to `PivotWindow` is checked in your own code, which panics 
 - That `write` uses the form and the short years that you chose, which letters it puts in lower case, and a `Style`'s defaults.
 - That a caller has no other way to a sealed sequence. Only number.stet can open the seal, and test/no_way_in.sh holds it to a list of what it may offer. That script also tries to read the sequence, to unseal a number, and to put one in a string, a log, JSON, a failure or a Map's key, and to read or print a list of sealed cases, and expects the compiler to refuse each.
 - That `trace`, a panic, a failed test and `stet eval` show nothing of a sealed sequence. test/debug_output.sh compares what they print for two different ones.
-- Which office, case type and label a mention gets from the text beside it. That no other uncovered mention is found, and the order, the repeats and the lines of what's found. tests/model.tests compares these with a slow model, and tests/rows.tests expects numbers that stand side by side to be read as they would be alone.
+- Which types are wanted, and which office, case type and label a mention gets from the text beside it. That no other uncovered mention is found, and the order, the repeats and the lines of what's found. tests/model.tests compares these with a slow model, and tests/rows.tests expects numbers that stand side by side to be read as they would be alone.
 - How an excerpt is cut: that it has the whole mention, where its sides stop, and that its white space is merged and trimmed. The same model checks that.
 - The time that finding and redacting take. test/large.stet runs 200,000 lines against 100,000 cases, one line of 200,000 mentions, and chains of as many that colons or hyphens join.
-- That demo/main.stet redacts every record of a sealed case.
+- That demo/main.stet redacts every record of a sealed case, and keeps each number apart from its count.
 - The examples on this page, which test/readme.sh runs in a project of its own.
