@@ -74,7 +74,7 @@ Both take any text, and neither fails. The *wanted* case types are civil, crimin
 - Its office is digits and a colon that touch its year, or touch a wanted type just before its year, as in `3:CV-05-1234`. A covered sequence is never an office, so the mention after it has none.
 - Its case type is the one between its year and its sequence. Failing that, it's a wanted type just before it on its line, and then a civil or criminal type that a hyphen joins to its sequence. Otherwise it has none.
 - "Just before" skips blanks, periods, hyphens, colons, `#`, labels and the mention's office.
-- A word that a hyphen joins to one mention's sequence never counts as a type just before a later mention. So `24-45-cr 24-123-cv` is a criminal case and a civil one.
+- A word that a hyphen joins to one mention's sequence never counts as a type just before a later mention. So `24-45-cr 24-123-cv` is a criminal case and a civil one. A word is joined only by one hyphen straight after the sequence, so the CR of `24-45-ABC-CR 24-123` or `24-45 CR 24-123` is the second number's type.
 
 **Redacting** replaces the sequence of each covered mention, leading zeros included. All else stays byte for byte, even judges' initials, which `write` would leave out.
 
@@ -93,7 +93,7 @@ Both take any text, and neither fails. The *wanted* case types are civil, crimin
 - **Wanting a type can change what's masked, either way.** With `MJ 24-123-CR` on the list, that same text is masked only if `mj` is wanted. With `24-cr-45` on it, `Smith, MJ 24-45` is masked only if `mj` isn't.
 - **A nearby word or number can be misread.** With `1:24-cv-123` on the list, `Criminal 24-123` and `9:24-cv-123` are other cases, even if that word was a heading and that digit an item's number. So they aren't redacted. It can go the other way too: with `24-cr-45` on the list, `pages 24-45` is.
 - **A masked date or page number tells the sequence,** since a reader can guess it. With `24-cr-12` on the list, a December calendar's `2024-12-05` becomes `2024-*****-05`.
-- **A covered sequence can be read as the year of the next mention,** which hints at it. With `24-cr-45` on the list, `24-cr-45-24-cv-7` has the mention `45-24`. If that's listed too, the `24` is masked and `24-cv-7` isn't found. It would be after a sequence that couldn't pass for a year.
+- **A covered sequence can be read as the year of the next mention,** which hints at it. With `24-cr-45` on the list, `24-cr-45-24-cv-7` has the mention `45-24`, which is never found. If that's listed too, the `24` is masked and `24-cv-7` isn't found. Nor is the `24-7` of `24-cr-45-2-CR 24-7`, since the CR is joined to the mention `45-2`. Both would be found after a sequence that couldn't pass for a year.
 - **A number with a court's code first is found as another number.** `27-CV-24-1234` gives `2027-cv-00024`.
 - **A lookalike can displace a real number.** `9:30 CR 24 CR 777` gives only `9:2030-cr-00024`.
 - **An excerpt keeps control characters,** such as an escape, unless they're white space.
