@@ -1,20 +1,5 @@
-import ./docket { parse }
-
-const window = PivotWindow(1970)
-
-fn listing(texts: [Text]) -> SealedCases { SealedCases(texts.map(text => parse(text, window))) }
-
-const listed: List<Text> = ["1:24-cv-123", "2:23-mj-4567", "24-cr-45"]
-
-fn redacted(text: Str, other_types: [Text] = []) -> Text {
-  docket.redact(text, window, listing(listed), other_types)
-}
-
-// Says whether redacting masks each part of a text that's in brackets, and changes nothing else.
-fn masks(marked: Str, other_types: [Text] = []) -> Bool {
-  expected = marked.split('[').map(part => part.cut(']').1.map(rest => "*****{rest}") else part)
-  redacted(marked.replace("[", "").replace("]", ""), other_types) == expected.join("")
-}
+import ./docket
+import ./helpers { excerpts_of, found, listed, listing, masks, redacted }
 
 test "redacting masks a covered sequence with its zeros, and leaves all else" {
   expect redacted("See No. 1:24-cv-00123-ABC (§ 2), and 98 Crim. 45.")
@@ -58,7 +43,7 @@ test "an office touches the year, or a wanted type just before the year" {
   expect masks("01:24-cv-[123], 11:24-cv-123, 2 :24-cv-[123], 2::24-cv-[123]")
   expect masks("1:CV-24-[123], 2:CV-24-123, 2:Civil No. 24-123, 2: CV-24-[123], 2:No. 24-[123]")
   expect masks("2:CV-\n24-123, 2:CV 1:24-[123]")
-  expect masks("3:MJ-23-[4567]") and masks("3:MJ-23-4567, 2:MJ-23-[4567]", ["mj"])
+  expect masks("3:MJ-23-[4567]") and masks("3:MJ-23-4567, 2:MJ-23-[4567]", other_types: ["mj"])
 }
 
 test "digits that are too large for an office don't hide a mention" {
@@ -76,21 +61,16 @@ test "a case type is between the digits, or else just before them, or else after
 
 test "any other type counts before a mention only if it's wanted, and never after it" {
   expect masks("MC 24-[123], 24-[123]-MC, 24-mc-123")
-  expect masks("Mc 24-123, 24-[123]-MC", [each("mc", "MC")])
-  expect masks("No. 24-[123], m.c. 24-[123], é 24-[123], 24-[123]", ["No", "m.c.", "é", "_", ""])
+  expect masks("Mc 24-123, 24-[123]-MC", other_types: [each("mc", "MC")])
+
+  not_types: List<Text> = ["No", "m.c.", "é", "_", ""]
+  expect masks("No. 24-[123], m.c. 24-[123], é 24-[123], 24-[123]", other_types: not_types)
 }
 
 test "part of a longer word isn't a case type" {
   expect masks("24-[123]-CRB, 24-[123]-Crémieux, 24-[123]-Cr\u{301}, OCR 24-[123], Décr. 24-[123]")
-  expect masks("Paci\u{fb01}c 24-[123]", ["c"])
+  expect masks("Paci\u{fb01}c 24-[123]", other_types: ["c"])
   expect masks("§CR 24-123, _CR 24-123, 24-123-CR×, 24-123-CR”")
-}
-
-// Writes each number that's found, with its line if that isn't the first.
-fn found(text: Str, other_types: [Text] = [], cases: [Text] = listed) -> Text {
-  docket.find(text, window, listing(cases), other_types)
-    .map(each => docket.write(each.number) + if each.line == 1 { "" } else { "@{each.line}" })
-    .join(" ")
 }
 
 test "finding gives numbers without judges, in order, and seals those that are covered" {
@@ -105,8 +85,7 @@ test "finding gives numbers without judges, in order, and seals those that are c
 }
 
 test "a case that's listed with the word Sealed is hidden, and the word itself hides nothing" {
-  cases = listing(["Sealed Case No. 24-55"])
-  expect docket.redact("1:24-cv-55", window, cases) == "1:24-cv-*****"
+  expect masks("1:24-cv-[55]", cases: ["Sealed Case No. 24-55"])
   expect masks("Sealed 24-55") and found("Sealed 24-55") == "2024-00055"
 }
 
@@ -126,20 +105,21 @@ test "a listed case is hidden, whatever labels it has on the list and in the tex
 ) {
   case = labeled(on_list, each("24-55", "24-55-cv", "1:24-cv-55"))
   text = labeled(in_text, each("24-55", "CV 24-55", "1:24-cv-55"))
-  expect docket.redact(text, window, listing([case])) == text.replace("55", "*****")
+  expect redacted(text, cases: [case]) == text.replace("55", "*****")
   expect found(text, cases: [case]).ends_with("-*****")
 }
 
 test "a number doesn't take the type that a hyphen joins to its neighbor's sequence" {
   blank = each(" ", "\t")
   text = "24-45-cr{blank}24-123-cv"
-  expect docket.redact(text, window, listing(["24-123-cv"])) == "24-45-cr{blank}24-*****-cv"
+  expect redacted(text, cases: ["24-123-cv"]) == "24-45-cr{blank}24-*****-cv"
   expect found(text, cases: ["24-123-cv"]) == "2024-cr-00045 2024-cv-*****"
   expect found("24-45-cr No. 24-123", cases: []) == "2024-cr-00045 2024-00123"
 }
 
 test "a neighbor's word is any that one hyphen joins straight to a mention's sequence" {
-  expect masks("24-7\u{2013}Crim. 1:24-[123], 24-cv-7-CR 24-[123], 24-7-mj 24-[123]", ["mj"])
+  joined = "24-7\u{2013}Crim. 1:24-[123], 24-cv-7-CR 24-[123], 24-7-mj 24-[123]"
+  expect masks(joined, other_types: ["mj"])
   expect masks("24-7 CR 24-123, 24-7--CR 24-123, 24-7-ABC-CR 24-123, 24-7\n-CR 24-123")
   expect masks("124-7-CR 24-123, 24/7-CR 24-123")
   expect found(each("CV 24-123-CR", "1-CV-24-123"), cases: []) == "2024-cv-00123"
@@ -156,10 +136,10 @@ test "a mention that isn't covered needs a wanted type or a label" {
   text = "On 2024-01-15, pages 10-12, 24 of 30, No. 22-915, 21-mc-7"
   expect redacted(text) == text
   expect found(text) == "2022-00915"
-  expect found(text, [each("mc", "MC")]) == "2022-00915 2021-mc-00007"
+  expect found(text, other_types: [each("mc", "MC")]) == "2022-00915 2021-mc-00007"
   expect found("Dkt. #: 1:21-mc-7, case.21-8") == "1:2021-mc-00007 2021-00008"
   expect found("No.\n21-7, No, 21-7, piano 21-7, # 21-7, 21-No. 7, No. MC 21-7, CV 21-mc-7") == ""
-  expect found("No. 3:MC-21-7", ["mc"]) == "3:2021-mc-00007"
+  expect found("No. 3:MC-21-7", other_types: ["mc"]) == "3:2021-mc-00007"
 }
 
 test "of two that share digits, finding gives a covered one, then one with no blank, then the earlier" {
@@ -197,7 +177,7 @@ test "a covered mention displaces another even if it's left out itself" {
   text = "24-cr-45-24-cv-7"
   expect found(text, cases: ["24-cr-45"]) == "2024-cr-***** 2024-cv-00007"
   expect found(text, cases: ["24-cr-45", "45-24"]) == "2024-cr-*****"
-  expect docket.redact(text, window, listing(["24-cr-45", "45-24"])) == "24-cr-*****-*****-cv-7"
+  expect redacted(text, cases: ["24-cr-45", "45-24"]) == "24-cr-*****-*****-cv-7"
 }
 
 test "a covered sequence isn't shown as the year or the office of another covered mention" {
@@ -215,36 +195,32 @@ test "finding and redacting have the limits that README.md gives" {
 
 test "what's masked has the limits that README.md gives" {
   expect masks("23 Mag. 4567, 24 C 123")
-  expect masks("Smith, MJ 24-[45]") and masks("Smith, MJ 24-45", ["mj"])
+  expect masks("Smith, MJ 24-[45]") and masks("Smith, MJ 24-45", other_types: ["mj"])
 
   text = "MJ 24-123-CR"
-  expect docket.redact(text, window, listing([text])) == text
-  expect docket.redact(text, window, listing([text]), ["mj"]) == "MJ 24-*****-CR"
-  expect docket.redact("2024-12-05", window, listing(["24-cr-12"])) == "2024-*****-05"
+  expect redacted(text, cases: [text]) == text
+  expect redacted(text, cases: [text], other_types: ["mj"]) == "MJ 24-*****-CR"
+  expect redacted("2024-12-05", cases: ["24-cr-12"]) == "2024-*****-05"
 }
 
 test "what's found has the limits that README.md gives" {
   expect found("27-CV-24-1234") == "2027-cv-00024"
   expect found("9:30 CR 24 CR 777") == "9:2030-cr-00024"
-  expect excerpts_of("\u{1b}24-cv-7\u{0}") == ["\u{1b}24-cv-7\u{0}"]
-}
-
-fn excerpts_of(text: Str, cases: [Text] = []) -> List<Text> {
-  docket.find(text, window, listing(cases)).map(each => each.excerpt)
+  expect excerpts_of("\u{1b}24-cv-7\u{0}", cases: []) == ["\u{1b}24-cv-7\u{0}"]
 }
 
 test "an excerpt is the mention as it's spelled, with up to 20 characters on each side" {
   expect found("See ECF No. 12-3 at 4.", cases: []) == "2012-00003"
-  expect excerpts_of("See ECF No. 12-3 at 4.") == ["See ECF No. 12-3 at 4."]
+  expect excerpts_of("See ECF No. 12-3 at 4.", cases: []) == ["See ECF No. 12-3 at 4."]
 
   text = "The court consolidated this action with No. 1:24-cv-00777-ABC for all pretrial purposes."
-  expect excerpts_of(text) == ["his action with No. 1:24-cv-00777-ABC for all pretria"]
-  expect excerpts_of("Muñoz Peña v. Ibáñez, § 2, 24\u{2013}cv\u{2013}9")
+  expect excerpts_of(text, cases: []) == ["his action with No. 1:24-cv-00777-ABC for all pretria"]
+  expect excerpts_of("Muñoz Peña v. Ibáñez, § 2, 24\u{2013}cv\u{2013}9", cases: [])
     == ["eña v. Ibáñez, § 2, 24\u{2013}cv\u{2013}9"]
 }
 
 test "excerpts may overlap" {
-  expect excerpts_of("Nos. 24-cv-122 and 24-cv-124 are related, as is 98 Crim. 46") == [
+  expect excerpts_of("Nos. 24-cv-122 and 24-cv-124 are related, as is 98 Crim. 46", cases: []) == [
     "Nos. 24-cv-122 and 24-cv-124 are r",
     "Nos. 24-cv-122 and 24-cv-124 are related, as is",
     "are related, as is 98 Crim. 46",
@@ -254,39 +230,39 @@ test "excerpts may overlap" {
 test "an excerpt has all of its mention's lines, and no others" {
   text = "Motions\nDoe v. Roe, 2:23-cv-\n04568, hearing\nRecess"
   expect found(text, cases: []) == "2:2023-cv-04568@2"
-  expect excerpts_of(text) == ["Doe v. Roe, 2:23-cv- 04568, hearing"]
-  expect excerpts_of("9:30\t\t3:CV-05-1234{" ".repeat(15)}Doe v. Roe\r\nNo. 22-915\r\n")
+  expect excerpts_of(text, cases: []) == ["Doe v. Roe, 2:23-cv- 04568, hearing"]
+  expect excerpts_of("9:30\t\t3:CV-05-1234{" ".repeat(15)}Doe v. Roe\r\nNo. 22-915\r\n", cases: [])
     == ["9:30 3:CV-05-1234 Doe v", "No. 22-915"]
 }
 
 test "the sides are counted from the office, or else the year, and from the sequence" {
   far = ".".repeat(30)
   near = ".".repeat(20)
-  expect excerpts_of("{far}3:CV-\n24-cv-7{far}") == ["{near}3:CV- 24-cv-7{near}"]
-  expect excerpts_of("{far}CV24-7{far}") == ["{near[2..]}CV24-7{near}"]
-  expect excerpts_of("{far}24-7-CV{far}") == ["{near}24-7-CV{near[3..]}"]
-  expect excerpts_of("{"9".repeat(30)}:24-cv-7") == ["{"9".repeat(19)}:24-cv-7"]
+  expect excerpts_of("{far}3:CV-\n24-cv-7{far}", cases: []) == ["{near}3:CV- 24-cv-7{near}"]
+  expect excerpts_of("{far}CV24-7{far}", cases: []) == ["{near[2..]}CV24-7{near}"]
+  expect excerpts_of("{far}24-7-CV{far}", cases: []) == ["{near}24-7-CV{near[3..]}"]
+  expect excerpts_of("{"9".repeat(30)}:24-cv-7", cases: []) == ["{"9".repeat(19)}:24-cv-7"]
 }
 
 test "an excerpt masks each covered sequence, whether it's the mention's or a neighbor's" {
-  expect excerpts_of("See 1:24-cv-00123-ABC, 24-cv-7.", listed)
+  expect excerpts_of("See 1:24-cv-00123-ABC, 24-cv-7.")
     == ["See 1:24-cv-*****-ABC, 24-cv-7.", "1:24-cv-*****-ABC, 24-cv-7."]
 
   // The sequence's year is out of reach, or on another line.
-  expect excerpts_of("24-cv-123, which is like 24-cv-7", listed)[1] == "****, which is like 24-cv-7"
-  expect excerpts_of("24-cv-\n123, 24-cv-7", listed) == ["24-cv- *****, 24-cv-7", "*****, 24-cv-7"]
+  expect excerpts_of("24-cv-123, which is like 24-cv-7")[1] == "****, which is like 24-cv-7"
+  expect excerpts_of("24-cv-\n123, 24-cv-7") == ["24-cv- *****, 24-cv-7", "*****, 24-cv-7"]
 
   // The side stops inside the sequence.
-  expect excerpts_of("24-cv-7 is unlike 24-cv-123", listed)[0] == "24-cv-7 is unlike 24-cv-***"
+  expect excerpts_of("24-cv-7 is unlike 24-cv-123")[0] == "24-cv-7 is unlike 24-cv-***"
 
   // The second mention is covered, but isn't found.
-  expect excerpts_of("24 Cr. 45-2", ["24-cr-45", "45-cr-2"]) == ["24 Cr. *****-*****"]
+  expect excerpts_of("24 Cr. 45-2", cases: ["24-cr-45", "45-cr-2"]) == ["24 Cr. *****-*****"]
 }
 
 test "excerpts are the same whatever a covered sequence is, and however long" {
   sequence = each("8", "123", "00123", "86753091", "{"0".repeat(40)}8")
   text = "24-cv-7, 24-cv-{sequence} and others, as in 24-cv-9, 24-cv-{sequence}; 24-cv-6 and so on"
-  expect excerpts_of(text, ["24-cv-{sequence}"]) == [
+  expect excerpts_of(text, cases: ["24-cv-{sequence}"]) == [
     "24-cv-7, 24-cv-***** and ot",
     "24-cv-7, 24-cv-***** and others, as in 2",
     "* and others, as in 24-cv-9, 24-cv-*****; 24-cv",
@@ -300,7 +276,7 @@ test "a covered sequence isn't the next mention's office" {
   masked = "1:24-cv-*****:24-cv-***** hearing"
   expect redacted(text) == masked
   expect found(text) == "1:2024-cv-***** 2024-cv-*****"
-  expect excerpts_of(text, listed) == [masked, masked]
+  expect excerpts_of(text) == [masked, masked]
 
   expect masks("1:24-cv-[123]:24-cv-777")
   expect found("1:24-cv-123:24-cv-777") == "1:2024-cv-***** 2024-cv-00777"
