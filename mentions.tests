@@ -203,6 +203,19 @@ test "what's masked has the limits that README.md gives" {
   expect redacted("2024-12-05", cases: ["24-cr-12"]) == "2024-*****-05"
 }
 
+test "a word after a covered sequence's neighbor hints that the sequence can pass for a year" {
+  expect masks("24-cr-[45]-2-CR 24-7", cases: ["24-cr-45"])
+  expect found("24-cr-45-2-CR 24-7", cases: ["24-cr-45"]) == "2024-cr-*****"
+  expect masks("24-cr-[145]-2-CR 24-7", cases: ["24-cr-145"])
+  expect found("24-cr-145-2-CR 24-7", cases: ["24-cr-145"]) == "2024-cr-***** 2024-cr-00007"
+}
+
+test "a masked page number tells the sequence" {
+  header = "Case 24-1 Filed 01/05/24 Page 1 of 3"
+  expect redacted(header, cases: ["24-1"]) == "Case 24-***** Filed 01/05/24 Page ***** of 3"
+  expect found(header, cases: ["24-1"]) == "2024-***** 2024-page-*****"
+}
+
 test "what's found has the limits that README.md gives" {
   expect found("27-CV-24-1234") == "2027-cv-00024"
   expect found("9:30 CR 24 CR 777") == "9:2030-cr-00024"
