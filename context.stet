@@ -35,13 +35,15 @@ fn Wanted.type_for(self, word: Str) -> Text? {
   if @has(code) { code } else { none }
 }
 
-// In `plain` text, an underscore is an accented letter.
+// The underscore is the one that `mark_accents` puts for an accented letter.
 const word_characters = ascii_set("ABCDEFGHIJKLMNOPQRSTUVWXYZ_")
 const skipped = ascii_set(" \t\n\u{b}\u{c}\r.-:#")
 
-// Puts a gap in ASCII capitals, as `parse` would. An accented letter stays part of its word, or
-// "Crémieux" would begin with the type CR, and a sealed civil case before it would be missed.
-fn plain(gap: Str) -> List<u8> {
+// Puts a gap in ASCII capitals, as `parse` would, except that an accented letter becomes an
+// underscore. That keeps it part of its word, or "Crémieux" would begin with the type CR, and a
+// sealed civil case before it would be missed. A real underscore mustn't pass for a letter, so it
+// becomes a question mark, which ends a word.
+fn mark_accents(gap: Str) -> List<u8> {
   gap.char_list().map(c => {
     if is_accented(c) { '_' } else if c == '_' { '?' } else { reading.plain_capital(c) }
   })
@@ -78,15 +80,15 @@ fn just_before(text: [u8]) -> JustBefore {
 
 // What comes just before a mention on its line. `is_joined` says that one hyphen is all that stands
 // between the type and the start of the gap, so it may belong to the digits there.
-pub data Lead { case_type: Text?, is_joined: Bool, has_label: Bool }
+pub data Introduction { case_type: Text?, is_joined: Bool, has_label: Bool }
 
-pub fn read_lead(gap: Str, wanted: Wanted) -> Lead {
+pub fn read_introduction(gap: Str, wanted: Wanted) -> Introduction {
   claim if result.case_type is some(code) { is_code(code) }
 
   (earlier, last_line) = gap.cut_last('\n')
-  line = plain(last_line else earlier)
+  line = mark_accents(last_line else earlier)
   before = just_before(line)
-  Lead {
+  Introduction {
     case_type: wanted.type_for(before.word),
     is_joined: last_line is none and before.rest == "-".bytes,
     has_label: before.has_label,
@@ -98,7 +100,7 @@ pub fn read_lead(gap: Str, wanted: Wanted) -> Lead {
 pub fn follows_office(gap: Str, wanted: Wanted) -> Bool {
   if gap == ":" { return true }
 
-  capitals = plain(gap)
+  capitals = mark_accents(gap)
   before = just_before(capitals)
   before.rest == ":".bytes and wanted.type_for(before.word) is not none
 }
@@ -107,7 +109,7 @@ pub fn follows_office(gap: Str, wanted: Wanted) -> Bool {
 pub fn trailing_case_type(gap: Str) -> Text? {
   claim if result is some(code) { is_code(code) }
 
-  capitals = plain(gap)
+  capitals = mark_accents(gap)
   after_hyphen = try capitals.strip_prefix("-")
   word = Text.of(after_hyphen.span(word_characters))
   try words.trailing_case_type_for(word)

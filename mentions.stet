@@ -1,6 +1,6 @@
 // Finds the docket numbers that running text mentions, and redacts those of sealed cases.
 
-import ./context { Lead, Wanted }
+import ./context { Introduction, Wanted }
 import ./excerpts
 import ./grammar { value }
 import ./number { DocketNumber, Natural, SealedCases }
@@ -48,19 +48,20 @@ pub fn Scan.read_mention(self, at: Size, follows_covered: Bool) -> Mention? {
   office: Natural? = if has_office { @runs[at - 2].digits.bytes.parse_digits(10) } else { none }
 
   first = if office is not none and year.gap == ":" { at - 2 } else { at - 1 }
-  lead = context.read_lead(@runs[first].gap, @wanted)
-  case_type =
-    bare.case_type else @type_before(first, lead) else context.trailing_case_type(@runs[at + 1].gap)
+  introduction = context.read_introduction(@runs[first].gap, @wanted)
+  case_type = bare.case_type
+    else @type_before(first, introduction)
+    else context.trailing_case_type(@runs[at + 1].gap)
   Mention {
     number: number.from_parts(office, bare.year, case_type, try bare.sequence(), []),
-    has_label: lead.has_label,
+    has_label: introduction.has_label,
   }
 }
 
 // The type that leads up to this run, unless a hyphen joins it to an earlier mention's sequence.
-fn Scan.type_before(self, at: Size, lead: Lead) -> Text? {
-  code = try lead.case_type
-  if lead.is_joined and @bare_number_at(at - 1) is not none { none } else { code }
+fn Scan.type_before(self, at: Size, introduction: Introduction) -> Text? {
+  code = try introduction.case_type
+  if introduction.is_joined and @bare_number_at(at - 1) is not none { none } else { code }
 }
 
 // This run is the sequence of a mention that the list covers.

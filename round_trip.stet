@@ -1,9 +1,9 @@
 // The proof that what's written reads back. It names the spelling that a style gives a number, and
 // shows that `write` writes that spelling, that it's valid, and that it means the number.
 
-import ./grammar { Spelling, codes_for, codes_in, is_digits, is_suffix, means_year, spells, value }
+import ./grammar { Spelling, is_digits, is_suffix, means_year }
 import ./number { DocketNumber }
-import ./words { is_word, letters, words_in }
+import ./words { is_word, words_in }
 import ./writing { Form, Style, hyphenated }
 import ./years { PivotWindow, Year }
 

@@ -18,7 +18,7 @@ data Mention {
   year: Span,
   sequence: Span,
   is_covered: Bool,
-  is_listed: Bool,
+  is_sought: Bool,
 }
 
 type Model { chars: List<Char>, listed: List<DocketNumber>, wanted: List<Text> }
@@ -98,8 +98,8 @@ fn Model.mention(self, year: Span, sequence: Span, earlier: [Mention]) -> Mentio
   }
 
   is_covered = @listed.any(each => each.may_be_same_case(number))
-  is_listed = is_covered or has_label or @wanted.has(code)
-  Mention { number, office, year, sequence, is_covered, is_listed }
+  is_sought = is_covered or has_label or @wanted.has(code)
+  Mention { number, office, year, sequence, is_covered, is_sought }
 }
 
 fn Model.mentions(self) -> List<Mention> {
@@ -170,7 +170,7 @@ fn Model.is_found(self, mention: Mention, all: [Mention]) -> Bool {
 }
 
 fn Model.found(self) -> List<(Text, Int, Text)> {
-  all = @mentions().filter(each => each.is_listed)
+  all = @mentions().filter(each => each.is_sought)
   var found = List<(Text, Int, Text)>()
   for mention in all.filter(each => @is_found(each, all)) {
     number = if mention.is_covered { mention.number.seal() } else { mention.number }
