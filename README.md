@@ -126,7 +126,7 @@ A `Style` has three settings for writing:
 | `min_digits` | 5 | How many digits the sequence is padded to, up to 255. |
 
 ## What's proved
-Most of these are in proved.stet, grammar.stet defines a valid number, and mentions.stet has the terms for running text.
+Most of these are in proved.stet, grammar.stet defines a valid number, and text_rules.stet has the rules for running text.
 - **Parsing.** A text is accepted exactly when it's a valid number, and gives the parts that it spells. Typeset dashes and all white space count as hyphens and spaces, and a text with any other character that isn't ASCII, such as a full-width digit, is refused. Changing its judges or letter case, or adding zeros before its office or sequence, gives an equal number, unless the change adds, removes or replaces a word that's read as its case type.
 - **Years.** A two-digit year becomes the one year in your window that ends in those digits. A number is refused if the digits in its year's place can't pass for a year.
 - **Comparing.** Numbers are equal exactly when their office, year, case type and sequence are. Sealing one changes no comparison. A civil number never matches a criminal one, even by `may_be_same_case`. That includes a type straight after the sequence, as long as any words before the sequence are labels. So `Claim No. 24-1-cv` does equal `Claim No. 24-1-cr`.

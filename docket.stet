@@ -10,6 +10,7 @@ import ./excerpts
 import ./mentions { Scan }
 import ./number
 import ./reading
+import ./text_rules
 import ./writing
 import ./years
 
@@ -62,7 +63,7 @@ pub fn redact(
   other_types: [Text] = [],
 ) -> Text {
   spec scan = Scan(text, window, cases, other_types)
-  claim result == scan.masked(scan.runs.size)
+  claim result == text_rules.masked(scan, scan.runs.size)
 
   Scan(text, window, cases, other_types).redact()
 }
@@ -80,16 +81,22 @@ pub fn find(
   claim every each in result { each.number.is_sealed == cases.covers(each.number) }
   claim every each in result {
     any at in 0..scan.runs.size {
-      scan.gives(at, each.number) and not scan.would_leak(at) and scan.has_excerpt(at, each)
+      text_rules.gives(scan, at, each.number)
+        and not text_rules.would_leak(scan, at)
+        and text_rules.has_excerpt(scan, at, each)
     }
   }
 
   claim every at in 0..scan.runs.size {
-    if scan.is_covered_at(at) and not scan.is_covered_at(at - 1) { scan.is_among(at, result) }
+    if text_rules.is_covered_at(scan, at) and not text_rules.is_covered_at(scan, at - 1) {
+      text_rules.is_among(scan, at, result)
+    }
   }
 
   claim every at in 0..scan.runs.size {
-    if scan.is_sought_at(at) { scan.is_among(at, result) or scan.gives_way(at, result) }
+    if text_rules.is_sought_at(scan, at) {
+      text_rules.is_among(scan, at, result) or text_rules.gives_way(scan, at, result)
+    }
   }
 
   claim every each in result { excerpts.is_one_line(each.excerpt) }

@@ -6,6 +6,7 @@ import ./grammar { value }
 import ./number { DocketNumber, Natural, SealedCases }
 import ./reading
 import ./runs { Run }
+import ./text_rules { gives, gives_way, is_among, is_covered_at, masked }
 import ./writing
 import ./years { PivotWindow }
 
@@ -64,40 +65,18 @@ fn Scan.type_before(self, at: Size, introduction: Introduction) -> Text? {
   if introduction.is_joined and @bare_number_at(at - 1) is not none { none } else { code }
 }
 
-// This run is the sequence of a mention that the list covers.
-pub spec fn Scan.is_covered_at(self, at: Int) -> Bool {
-  decreases at
-
-  0 <= at < @runs.size
-    and @read_mention(at, @is_covered_at(at - 2)) is some(mention)
-    and @cases.covers(mention.number)
-}
-
-pub spec fn Scan.mention_at(self, at: Size) -> Mention? {
-  @read_mention(at, @is_covered_at(at - 2))
-}
-
-// The text of the first runs, with five stars for each covered sequence.
-pub spec fn Scan.masked(self, count: Int) -> [u8] {
-  decreases count
-
-  run = @runs.get(count - 1) else return []
-  shown = if @is_covered_at(count - 1) { "*****".bytes } else { run.digits.bytes }
-  @masked(count - 1) + run.gap.bytes + shown
-}
-
 // The flags say which of the first runs are covered sequences.
 spec fn Scan.are_covered(self, flags: [Bool], count: Int) -> Bool {
   flags.size == @runs.size
-    and every at, flag in flags { flag == (at < count and @is_covered_at(at)) }
+    and every at, flag in flags { flag == (at < count and is_covered_at(self, at)) }
 }
 
 pub fn Scan.redact(self) -> Text {
-  claim result == @masked(@runs.size)
+  claim result == masked(self, @runs.size)
 
   var redacted = "", is_covered = List.filled(@runs.size, false)
   for at, run in @runs {
-    invariant redacted == @masked(at) and @are_covered(is_covered, at)
+    invariant redacted == masked(self, at) and @are_covered(is_covered, at)
 
     is_covered[at] = @read_mention(at, at >= 2 and is_covered[at - 2]) is some(mention)
       and @cases.covers(mention.number)
@@ -112,96 +91,25 @@ pub fn Scan.redact(self) -> Text {
 // its surroundings, as the redacted text has them.
 pub data Found { number: DocketNumber, line: Int, excerpt: Text }
 
-// The number is that of the mention at this run, without judges, and is sealed just if it's
-// covered.
-pub spec fn Scan.gives(self, at: Size, number: DocketNumber) -> Bool {
-  @mention_at(at) is some(mention)
-    and number == mention.number
-    and number.judges.is_empty()
-    and number.is_sealed == @is_covered_at(at)
-}
-
-// The mention at this run has a covered sequence for its year or its office.
-pub spec fn Scan.would_leak(self, at: Size) -> Bool {
-  @mention_at(at) is some(mention)
-    and (@is_covered_at(at - 1) or (mention.number.office is not none and @is_covered_at(at - 2)))
-}
-
-// The mention at this run is covered, or has a wanted type or a label.
-pub spec fn Scan.is_sought_at(self, at: Size) -> Bool {
-  @mention_at(at) is some(mention)
-    and (@is_covered_at(at)
-      or mention.has_label
-      or (mention.number.case_type is some(code) and @wanted.has(code)))
-}
-
-pub spec fn Scan.is_among(self, at: Size, found: [Found]) -> Bool {
-  any each in found { @gives(at, each.number) }
-}
-
-// The later mention's year or office is the earlier one's sequence.
-pub spec fn Scan.overlaps(self, earlier: Size, later: Size) -> Bool {
-  @mention_at(later) is some(mention)
-    and (earlier == later - 1 or (earlier == later - 2 and mention.number.office is not none))
-}
-
-pub spec fn Scan.has_blank_at(self, at: Size) -> Bool {
-  @runs.get(at) is some(run) and run.gap.chars.any(c => c.is_space())
-}
-
-// A covered mention is better, then one with no blank, then the earlier. Of two covered ones it's
-// always the earlier.
-pub spec fn Scan.is_better(self, at: Size, other: Size) -> Bool {
-  if @is_covered_at(at) != @is_covered_at(other) { return @is_covered_at(at) }
-  if @is_covered_at(at) or @has_blank_at(at) == @has_blank_at(other) { return at < other }
-  @has_blank_at(other)
-}
-
-// The mention at this run shares digits with a better one that's found or covered.
-pub spec fn Scan.gives_way(self, at: Size, found: [Found]) -> Bool {
-  any other in 0..@runs.size {
-    (@overlaps(other, at) or @overlaps(at, other))
-      and @is_better(other, at)
-      and (@is_covered_at(other) or @is_among(other, found))
-  }
-}
-
-// Where this run's digits or stars start in the redacted text.
-pub spec fn Scan.masked_start(self, at: Int) -> Int {
-  run = @runs.get(at) else return 0
-  @masked(at).size + run.gap.size
-}
-
-// The excerpt is cut from the redacted text, around all from the office or year to this sequence.
-pub spec fn Scan.has_excerpt(self, at: Size, found: Found) -> Bool {
-  opaque
-
-  start = @masked_start(if found.number.office is none { at - 1 } else { at - 2 })
-  end = @masked(at + 1).size
-  any text: Str {
-    text == @masked(@runs.size)
-      and start <= end
-      and text.is_boundary(start)
-      and text.is_boundary(end)
-      and found.excerpt == excerpts.cut(text[..start], text[start..end], text[end..])
-  }
-}
-
 pub fn Scan.find(self) -> List<Found> {
   claim every each in result {
     any at in 0..@runs.size {
-      @gives(at, each.number) and not @would_leak(at) and @has_excerpt(at, each)
+      gives(self, at, each.number)
+        and not text_rules.would_leak(self, at)
+        and text_rules.has_excerpt(self, at, each)
     }
   }
 
   claim every each in result { excerpts.is_one_line(each.excerpt) }
 
   claim every at in 0..@runs.size {
-    if @is_covered_at(at) and not @is_covered_at(at - 1) { @is_among(at, result) }
+    if is_covered_at(self, at) and not is_covered_at(self, at - 1) { is_among(self, at, result) }
   }
 
   claim every at in 0..@runs.size {
-    if @is_sought_at(at) { @is_among(at, result) or @gives_way(at, result) }
+    if text_rules.is_sought_at(self, at) {
+      is_among(self, at, result) or gives_way(self, at, result)
+    }
   }
 
   (all, is_covered) = @candidates()
@@ -216,8 +124,8 @@ pub fn Scan.find(self) -> List<Found> {
 
   prove every index in 0..all.size {
     if not is_found[index] {
-      @gives_way(all[index].at, found)
-        and (if @is_covered_at(all[index].at) { @is_covered_at(all[index].at - 1) })
+      gives_way(self, all[index].at, found)
+        and (if is_covered_at(self, all[index].at) { is_covered_at(self, all[index].at - 1) })
     }
   } by {
     @displaced_gives_way(all, is_found, index, found)
@@ -231,13 +139,13 @@ data Candidate { number: DocketNumber, line: Int, at: Size, has_blank: Bool }
 
 // They're mentions among the first runs, in order, and none that's sought is missing.
 spec fn Scan.are_candidates(self, all: [Candidate], count: Int) -> Bool {
-  (every each in all { each.at < count and @gives(each.at, each.number) })
-    and (every each in all { each.has_blank == @has_blank_at(each.at) })
+  (every each in all { each.at < count and gives(self, each.at, each.number) })
+    and (every each in all { each.has_blank == text_rules.has_blank_at(self, each.at) })
     and (every later in 0..all.size {
       every earlier in 0..later { all[earlier].at < all[later].at }
     })
     and (every at in 0..count {
-      if @is_sought_at(at) {
+      if text_rules.is_sought_at(self, at) {
         any each in all { each.at == at }
       }
     })
@@ -273,10 +181,10 @@ data Span { start: Size, end: Size }
 spec fn Scan.is_redacted(self, text: Str, spans: [Span], count: Int) -> Bool {
   opaque
 
-  text == @masked(count)
+  text == masked(self, count)
     and spans.size == count
     and (every at, span in spans {
-      span.start == @masked_start(at) and span.end == @masked(at + 1).size
+      span.start == text_rules.masked_start(self, at) and span.end == masked(self, at + 1).size
     })
     and (every span in spans {
       span.start <= span.end and text.is_boundary(span.start) and text.is_boundary(span.end)
@@ -303,9 +211,9 @@ fn Scan.redacted(self, is_covered: [Bool]) -> Redacted {
 
 fn Scan.with_excerpt(self, candidate: Candidate, redacted: Redacted) -> Found {
   proved require @is_redacted(redacted.text, redacted.spans, @runs.size),
-    @gives(candidate.at, candidate.number)
+    gives(self, candidate.at, candidate.number)
   claim identical(result.number, candidate.number) and excerpts.is_one_line(result.excerpt)
-  claim @has_excerpt(candidate.at, result)
+  claim text_rules.has_excerpt(self, candidate.at, result)
 
   first = candidate.at - if candidate.number.office is none { 1 } else { 2 }
   start = redacted.spans[first].start
@@ -374,12 +282,12 @@ fn Candidate.rank(self) -> Int {
 proof fn Scan.undisplaced_leaks_nothing(self, all: [Candidate], is_found: [Bool], index: Size) {
   require @are_candidates(all, @runs.size), index < all.size, is_found.size == all.size
   require not is_displaced(all, is_found, index)
-  claim not @would_leak(all[index].at)
+  claim not text_rules.would_leak(self, all[index].at)
 
   // An office is never a covered sequence. If the year is one, its mention is the candidate just
   // before this, and would displace it.
   at = all[index].at
-  prove if @is_covered_at(at - 1) { index > 0 and all[index - 1].at == at - 1 }
+  prove if is_covered_at(self, at - 1) { index > 0 and all[index - 1].at == at - 1 }
 }
 
 proof fn Scan.displaced_gives_way(
@@ -391,10 +299,12 @@ proof fn Scan.displaced_gives_way(
 ) {
   require @are_candidates(all, @runs.size), index < all.size, is_found.size == all.size
   require every other in 0..all.size {
-    if is_found[other] { @is_among(all[other].at, found) }
+    if is_found[other] { is_among(self, all[other].at, found) }
   }
 
   spec at = all[index].at
-  claim if is_displaced(all, is_found, index) { @gives_way(at, found) }
-  claim if is_displaced(all, is_found, index) and @is_covered_at(at) { @is_covered_at(at - 1) }
+  claim if is_displaced(all, is_found, index) { gives_way(self, at, found) }
+  claim if is_displaced(all, is_found, index) and is_covered_at(self, at) {
+    is_covered_at(self, at - 1)
+  }
 }

@@ -7,6 +7,7 @@ import ./mentions { Scan }
 import ./number { DocketNumber, SealedCases }
 import ./reading
 import ./round_trip
+import ./text_rules { is_covered_at, mention_at }
 import ./words { words_in }
 import ./writing
 import ./years { PivotWindow }
@@ -247,11 +248,11 @@ pub proof fn mentions_are_what_parse_reads(scan: Scan, at: Size, stretch: Str) {
   require 0 < at < scan.runs.size - 1
   require stretch
     == scan.runs[at - 1].digits.bytes + scan.runs[at].gap.bytes + scan.runs[at].digits.bytes
-  claim if scan.read_mention(at, scan.is_covered_at(at - 2)) returns found {
+  claim if scan.read_mention(at, is_covered_at(scan, at - 2)) returns found {
     (found is not none) == (parse(stretch, scan.window) returns _)
   }
 
-  claim if scan.mention_at(at) is some(mention) {
+  claim if mention_at(scan, at) is some(mention) {
     parse(stretch, scan.window) returns bare
       and mention.number.year == bare.year
       and mention.number.true_sequence() == bare.true_sequence()
@@ -279,8 +280,8 @@ pub proof fn a_listed_case_is_never_missed(
   require case.office is none
     or at < 2
     or case.office == value(scan.runs[at - 2].digits)
-    or scan.is_covered_at(at - 2)
-  claim if scan.read_mention(at, scan.is_covered_at(at - 2)) returns _ { scan.is_covered_at(at) }
+    or is_covered_at(scan, at - 2)
+  claim if scan.read_mention(at, is_covered_at(scan, at - 2)) returns _ { is_covered_at(scan, at) }
 
   mentions_are_what_parse_reads(scan, at, stretch)
 }

@@ -1,0 +1,111 @@
+// The rules for running text, for the claims to refer to. None of this runs. It's kept apart from
+// the code that redacts and finds, so that one slip can't change both. A mention goes by the index
+// of its sequence's run.
+
+import ./excerpts
+import ./mentions { Found, Mention, Scan }
+import ./number { DocketNumber }
+
+// The mention whose sequence is this run, if there is one.
+pub spec fn mention_at(scan: Scan, at: Size) -> Mention? {
+  scan.read_mention(at, is_covered_at(scan, at - 2))
+}
+
+// This run is the sequence of a mention that the list covers.
+pub spec fn is_covered_at(scan: Scan, at: Int) -> Bool {
+  decreases at
+
+  0 <= at < scan.runs.size
+    and scan.read_mention(at, is_covered_at(scan, at - 2)) is some(mention)
+    and scan.cases.covers(mention.number)
+}
+
+// The text of the first runs, with five stars for each covered sequence.
+pub spec fn masked(scan: Scan, count: Int) -> [u8] {
+  decreases count
+
+  run = scan.runs.get(count - 1) else return []
+  shown = if is_covered_at(scan, count - 1) { "*****".bytes } else { run.digits.bytes }
+  masked(scan, count - 1) + run.gap.bytes + shown
+}
+
+// Where this run's digits or stars start in the redacted text.
+pub spec fn masked_start(scan: Scan, at: Int) -> Int {
+  run = scan.runs.get(at) else return 0
+  masked(scan, at).size + run.gap.size
+}
+
+// The mention at this run is covered, or has a wanted type or a label.
+pub spec fn is_sought_at(scan: Scan, at: Size) -> Bool {
+  mention_at(scan, at) is some(mention)
+    and (is_covered_at(scan, at)
+      or mention.has_label
+      or (mention.number.case_type is some(code) and scan.wanted.has(code)))
+}
+
+// The number is that of the mention at this run, without judges, and is sealed just if it's
+// covered.
+pub spec fn gives(scan: Scan, at: Size, number: DocketNumber) -> Bool {
+  mention_at(scan, at) is some(mention)
+    and number == mention.number
+    and number.judges.is_empty()
+    and number.is_sealed == is_covered_at(scan, at)
+}
+
+// The number of the mention at this run is found.
+pub spec fn is_among(scan: Scan, at: Size, found: [Found]) -> Bool {
+  any each in found { gives(scan, at, each.number) }
+}
+
+// The mention at this run has a covered sequence for its year or its office.
+pub spec fn would_leak(scan: Scan, at: Size) -> Bool {
+  mention_at(scan, at) is some(mention)
+    and (is_covered_at(scan, at - 1)
+      or (mention.number.office is not none and is_covered_at(scan, at - 2)))
+}
+
+// The excerpt is cut from the redacted text, around all from the office or year to this sequence.
+pub spec fn has_excerpt(scan: Scan, at: Size, found: Found) -> Bool {
+  opaque
+
+  start = masked_start(scan, if found.number.office is none { at - 1 } else { at - 2 })
+  end = masked(scan, at + 1).size
+  any text: Str {
+    text == masked(scan, scan.runs.size)
+      and start <= end
+      and text.is_boundary(start)
+      and text.is_boundary(end)
+      and found.excerpt == excerpts.cut(text[..start], text[start..end], text[end..])
+  }
+}
+
+// The later mention's year or office is the earlier one's sequence.
+pub spec fn overlaps(scan: Scan, earlier: Size, later: Size) -> Bool {
+  mention_at(scan, later) is some(mention)
+    and (earlier == later - 1 or (earlier == later - 2 and mention.number.office is not none))
+}
+
+// The mention at this run has white space between its year and its sequence.
+pub spec fn has_blank_at(scan: Scan, at: Size) -> Bool {
+  scan.runs.get(at) is some(run) and run.gap.chars.any(c => c.is_space())
+}
+
+// A covered mention is better, then one with no blank, then the earlier. Of two covered ones it's
+// always the earlier.
+pub spec fn is_better(scan: Scan, at: Size, other: Size) -> Bool {
+  if is_covered_at(scan, at) != is_covered_at(scan, other) { return is_covered_at(scan, at) }
+  if is_covered_at(scan, at) or has_blank_at(scan, at) == has_blank_at(scan, other) {
+    return at < other
+  }
+
+  has_blank_at(scan, other)
+}
+
+// The mention at this run shares digits with a better one that's found or covered.
+pub spec fn gives_way(scan: Scan, at: Size, found: [Found]) -> Bool {
+  any other in 0..scan.runs.size {
+    (overlaps(scan, other, at) or overlaps(scan, at, other))
+      and is_better(scan, other, at)
+      and (is_covered_at(scan, other) or is_among(scan, other, found))
+  }
+}
