@@ -6,7 +6,6 @@ must be proved
 must not panic
 must terminate
 
-import ./excerpts
 import ./mentions { Scan }
 import ./number
 import ./reading
@@ -62,8 +61,7 @@ pub fn redact(
   cases: SealedCases,
   other_types: [Text] = [],
 ) -> Text {
-  spec scan = Scan(text, window, cases, other_types)
-  claim result == text_rules.masked(scan, scan.runs.size)
+  claim text_rules.is_redaction(Scan(text, window, cases, other_types), result)
 
   Scan(text, window, cases, other_types).redact()
 }
@@ -77,29 +75,8 @@ pub fn find(
   cases: SealedCases,
   other_types: [Text] = [],
 ) -> List<Found> {
-  spec scan = Scan(text, window, cases, other_types)
   claim every each in result { each.number.is_sealed == cases.covers(each.number) }
-  claim every each in result {
-    any at in 0..scan.runs.size {
-      text_rules.gives(scan, at, each.number)
-        and not text_rules.would_leak(scan, at)
-        and text_rules.has_excerpt(scan, at, each)
-    }
-  }
-
-  claim every at in 0..scan.runs.size {
-    if text_rules.is_covered_at(scan, at) and not text_rules.is_covered_at(scan, at - 1) {
-      text_rules.is_among(scan, at, result)
-    }
-  }
-
-  claim every at in 0..scan.runs.size {
-    if text_rules.is_sought_at(scan, at) {
-      text_rules.is_among(scan, at, result) or text_rules.gives_way(scan, at, result)
-    }
-  }
-
-  claim every each in result { excerpts.is_one_line(each.excerpt) }
+  claim text_rules.is_finding(Scan(text, window, cases, other_types), result)
 
   Scan(text, window, cases, other_types).find()
 }

@@ -72,7 +72,7 @@ spec fn Scan.are_covered(self, flags: [Bool], count: Int) -> Bool {
 }
 
 pub fn Scan.redact(self) -> Text {
-  claim result == masked(self, @runs.size)
+  claim text_rules.is_redaction(self, result)
 
   var redacted = "", is_covered = List.filled(@runs.size, false)
   for at, run in @runs {
@@ -92,25 +92,7 @@ pub fn Scan.redact(self) -> Text {
 pub data Found { number: DocketNumber, line: Int, excerpt: Text }
 
 pub fn Scan.find(self) -> List<Found> {
-  claim every each in result {
-    any at in 0..@runs.size {
-      gives(self, at, each.number)
-        and not text_rules.would_leak(self, at)
-        and text_rules.has_excerpt(self, at, each)
-    }
-  }
-
-  claim every each in result { excerpts.is_one_line(each.excerpt) }
-
-  claim every at in 0..@runs.size {
-    if is_covered_at(self, at) and not is_covered_at(self, at - 1) { is_among(self, at, result) }
-  }
-
-  claim every at in 0..@runs.size {
-    if text_rules.is_sought_at(self, at) {
-      is_among(self, at, result) or gives_way(self, at, result)
-    }
-  }
+  claim text_rules.is_finding(self, result)
 
   (all, is_covered) = @candidates()
   redacted = @redacted(is_covered)

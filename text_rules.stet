@@ -6,6 +6,40 @@ import ./excerpts
 import ./mentions { Found, Mention, Scan }
 import ./number { DocketNumber }
 
+// What `redact` promises.
+pub spec fn is_redaction(scan: Scan, text: [u8]) -> Bool { text == masked(scan, scan.runs.size) }
+
+// What `find` promises.
+pub spec fn is_finding(scan: Scan, found: [Found]) -> Bool {
+  are_safe_mentions(scan, found)
+    and has_each_covered(scan, found)
+    and has_each_sought(scan, found)
+    and every each in found { excerpts.is_one_line(each.excerpt) }
+}
+
+// Each has the number and the excerpt of a mention that shows no covered sequence.
+pub spec fn are_safe_mentions(scan: Scan, found: [Found]) -> Bool {
+  every each in found {
+    any at in 0..scan.runs.size {
+      gives(scan, at, each.number) and not would_leak(scan, at) and has_excerpt(scan, at, each)
+    }
+  }
+}
+
+// A covered mention is found, unless its year is a covered sequence.
+pub spec fn has_each_covered(scan: Scan, found: [Found]) -> Bool {
+  every at in 0..scan.runs.size {
+    if is_covered_at(scan, at) and not is_covered_at(scan, at - 1) { is_among(scan, at, found) }
+  }
+}
+
+// A mention that's sought is found, unless it gives way to a better one.
+pub spec fn has_each_sought(scan: Scan, found: [Found]) -> Bool {
+  every at in 0..scan.runs.size {
+    if is_sought_at(scan, at) { is_among(scan, at, found) or gives_way(scan, at, found) }
+  }
+}
+
 // The mention whose sequence is this run, if there is one.
 pub spec fn mention_at(scan: Scan, at: Size) -> Mention? {
   scan.read_mention(at, is_covered_at(scan, at - 2))
