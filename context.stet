@@ -1,4 +1,4 @@
-// Reads the words beside a mention in running text, which may give it a case type or a label.
+// Reads what's beside a mention in running text, which may give it an office, a type or a label.
 
 import ./grammar { is_code }
 import ./reading
@@ -78,26 +78,36 @@ fn just_before(text: [u8]) -> JustBefore {
   }
 }
 
-// What comes just before a mention on its line. `is_joined` says that one hyphen is all that stands
-// between the type and the start of the gap, so it may belong to the digits there.
-pub data Introduction { case_type: Text?, is_joined: Bool, has_label: Bool }
+// Whether a run of digits is a mention's sequence. That decides what the next mention may take:
+// - A covered sequence is never an office, since the next number would show it.
+// - A word that one hyphen joins to a sequence is that mention's, and never the next one's type.
+pub table Role     | may_be_office: Bool | keeps_joined_word: Bool {
+  no_sequence      | true                | false
+  shown_sequence   | true                | true
+  covered_sequence | false               | true
+}
 
-pub fn read_introduction(gap: Str, wanted: Wanted) -> Introduction {
+// What comes just before a mention on its line.
+pub data Introduction { case_type: Text?, has_label: Bool }
+
+// The neighbor is the run of digits before the gap.
+pub fn read_introduction(neighbor: Role, gap: Str, wanted: Wanted) -> Introduction {
   claim if result.case_type is some(code) { is_code(code) }
 
   (earlier, last_line) = gap.cut_last('\n')
   line = mark_accents(last_line else earlier)
   before = just_before(line)
+  is_neighbors = neighbor.keeps_joined_word and last_line is none and before.rest == "-".bytes
   Introduction {
-    case_type: wanted.type_for(before.word),
-    is_joined: last_line is none and before.rest == "-".bytes,
+    case_type: if is_neighbors { none } else { wanted.type_for(before.word) },
     has_label: before.has_label,
   }
 }
 
 // Says whether the gap before a year makes an office of the digits before it. That takes a colon
 // which touches the year, or which touches a wanted type just before the year.
-pub fn follows_office(gap: Str, wanted: Wanted) -> Bool {
+pub fn is_office(neighbor: Role, gap: Str, wanted: Wanted) -> Bool {
+  if not neighbor.may_be_office { return false }
   if gap == ":" { return true }
 
   capitals = mark_accents(gap)

@@ -1,6 +1,6 @@
 // Finds the docket numbers that running text mentions, and redacts those of sealed cases.
 
-import ./context { Introduction, Wanted }
+import ./context { Role, Wanted }
 import ./excerpts
 import ./grammar { value }
 import ./number { DocketNumber, Natural, SealedCases }
@@ -30,61 +30,99 @@ fn Scan.bare_number_at(self, at: Int) -> DocketNumber? {
   reading.read_number(capitals, @window) catch _ { return none }
 }
 
-// The bare number at this run, with what the text beside it adds. `follows_covered` says that the
-// run before its year is a covered sequence, which is never an office.
-pub fn Scan.read_mention(self, at: Size, follows_covered: Bool) -> Mention? {
+// The bare number at a run, with what the text beside it adds. That depends on its neighbors, so
+// the run is the first whose role isn't among those given.
+pub fn Scan.read_mention(self, roles: [Role]) -> Mention? {
+  spec at = roles.size
+
   claim if result is some(mention) {
     0 < at < @runs.size - 1 and not mention.number.is_sealed and mention.number.judges.is_empty()
   }
 
   claim if result is some(mention) and mention.number.office is some(office) {
-    at >= 2 and not follows_covered and office == value(@runs[at - 2].digits)
+    at >= 2 and roles[at - 2] != :covered_sequence and office == value(@runs[at - 2].digits)
   }
 
-  bare = try @bare_number_at(at)
-  year = @runs[at - 1]
+  bare = try @bare_number_at(roles.size)
+  year_at = roles.size - 1
+  office = @office_before(year_at, roles)
 
-  // Digits that are too large for an office mustn't hide the mention, so it then has none.
-  has_office = at >= 2 and not follows_covered and context.follows_office(year.gap, @wanted)
-  office: Natural? = if has_office { @runs[at - 2].digits.bytes.parse_digits(10) } else { none }
-
-  first = if office is not none and year.gap == ":" { at - 2 } else { at - 1 }
-  introduction = context.read_introduction(@runs[first].gap, @wanted)
+  // An office that touches the year comes after the words that introduce the mention.
+  opening = if office is not none and @runs[year_at].gap == ":" { year_at - 1 } else { year_at }
+  neighbor = roles.get(opening - 1) else :no_sequence  // The text's first digits have none.
+  introduction = context.read_introduction(neighbor, @runs[opening].gap, @wanted)
   case_type = bare.case_type
-    else @type_before(first, introduction)
-    else context.trailing_case_type(@runs[at + 1].gap)
+    else introduction.case_type
+    else context.trailing_case_type(@runs[year_at + 2].gap)
   Mention {
     number: number.from_parts(office, bare.year, case_type, try bare.sequence(), []),
     has_label: introduction.has_label,
   }
 }
 
-// The type that leads up to this run, unless a hyphen joins it to an earlier mention's sequence.
-fn Scan.type_before(self, at: Size, introduction: Introduction) -> Text? {
-  code = try introduction.case_type
-  if introduction.is_joined and @bare_number_at(at - 1) is not none { none } else { code }
+// Digits that are too large for an office mustn't hide the mention, so it then has none.
+fn Scan.office_before(self, year_at: Size, roles: [Role]) -> Natural? {
+  proved require year_at < @runs.size
+
+  neighbor = try roles.get(year_at - 1)
+  if not context.is_office(neighbor, @runs[year_at].gap, @wanted) { return none }
+  @runs[year_at - 1].digits.bytes.parse_digits(10)
 }
 
-// The flags say which of the first runs are covered sequences.
-spec fn Scan.are_covered(self, flags: [Bool], count: Int) -> Bool {
-  flags.size == @runs.size
-    and every at, flag in flags { flag == (at < count and is_covered_at(self, at)) }
+// Adds the next run's role to those of the runs before it, and returns the mention that ends there.
+// This is the one place that asks the list whether a mention is covered.
+pub fn Scan.read_next(self, edit roles: List<Role>) -> Mention? {
+  proved require roles.size < @runs.size, roles == text_rules.roles(self, roles.size)
+  claim roles.size == (old roles).size + 1 and roles == text_rules.roles(self, roles.size)
+  claim identical(result, text_rules.mention_at(self, roles.size - 1))
+
+  mention = @read_mention(roles)
+  roles.push(match mention {
+    none => :no_sequence
+    some(own) => if @cases.covers(own.number) { :covered_sequence } else { :shown_sequence }
+  })
+
+  mention
 }
 
 pub fn Scan.redact(self) -> Text {
   claim text_rules.is_redaction(self, result)
 
-  var redacted = "", is_covered = List.filled(@runs.size, false)
-  for at, run in @runs {
-    invariant redacted == masked(self, at) and @are_covered(is_covered, at)
+  var roles = List<Role>()
+  for at in 0..@runs.size {
+    invariant roles == text_rules.roles(self, at)
 
-    is_covered[at] = @read_mention(at, at >= 2 and is_covered[at - 2]) is some(mention)
-      and @cases.covers(mention.number)
-    redacted.add(run.gap)
-    redacted.add(if is_covered[at] { writing.mask } else { run.digits })
+    _ = @read_next(edit roles)
   }
 
-  redacted
+  @masked_text(roles)
+}
+
+// It's the redacted text of the first runs, and may be cut on either side of their digits or stars.
+spec fn Scan.is_masked(self, text: Str, count: Int) -> Bool {
+  text == masked(self, count) and every at in 0..count {
+    text.is_boundary(text_rules.masked_start(self, at))
+      and text.is_boundary(masked(self, at + 1).size)
+  }
+}
+
+fn Scan.masked_text(self, roles: [Role]) -> Text {
+  proved require roles == text_rules.roles(self, @runs.size)
+  claim @is_masked(result, @runs.size)
+
+  var text = ""
+  for at, run in @runs {
+    invariant @is_masked(text, at)
+
+    text.add(run.gap)
+    text.add(shown_digits(run, roles[at]))
+  }
+
+  text
+}
+
+fn shown_digits(run: Run, role: Role) -> Str {
+  if role == :covered_sequence { writing.mask } else { run.digits }
 }
 
 // A number that a text mentions, the line that its year is on, counting from 1, and the mention in
@@ -94,14 +132,16 @@ pub data Found { number: DocketNumber, line: Int, excerpt: Text }
 pub fn Scan.find(self) -> List<Found> {
   claim text_rules.is_finding(self, result)
 
-  (all, is_covered) = @candidates()
-  redacted = @redacted(is_covered)
+  survey = @survey()
+  all = survey.candidates
+  redacted = @masked_text(survey.roles)
+  spans = @spans(survey.roles)
   is_found = choose(all)
   var found = List<Found>()
   for index, candidate in all {
     if not is_found[index] { continue }
     proof @undisplaced_leaks_nothing(all, is_found, index)
-    found.push(@with_excerpt(candidate, redacted))
+    found.push(@with_excerpt(candidate, redacted, spans))
   }
 
   prove every index in 0..all.size {
@@ -133,75 +173,69 @@ spec fn Scan.are_candidates(self, all: [Candidate], count: Int) -> Bool {
     })
 }
 
-// Also says which runs are covered, so that cutting excerpts needn't read each mention again.
-fn Scan.candidates(self) -> (List<Candidate>, List<Bool>) {
-  claim @are_candidates(result.0, @runs.size) and @are_covered(result.1, @runs.size)
+// A text's candidates, and the role of each of its runs.
+data Survey { candidates: List<Candidate>, roles: List<Role> }
 
-  var all = List<Candidate>(), is_covered = List.filled(@runs.size, false)
+fn Scan.survey(self) -> Survey {
+  claim @are_candidates(result.candidates, @runs.size)
+  claim result.roles == text_rules.roles(self, @runs.size)
+
+  var candidates = List<Candidate>(), roles = List<Role>()
   for at, run in @runs {
-    invariant @are_candidates(all, at) and @are_covered(is_covered, at)
+    invariant @are_candidates(candidates, at) and roles == text_rules.roles(self, at)
 
-    mention = @read_mention(at, at >= 2 and is_covered[at - 2]) else continue
-    marked = @cases.mark(mention.number)
-    is_covered[at] = marked.is_sealed
-    is_wanted = marked.case_type is some(code) and @wanted.has(code)
-    if marked.is_sealed or is_wanted or mention.has_label {
+    mention = @read_next(edit roles) else continue
+    is_covered = roles[at] == :covered_sequence
+    is_wanted = mention.number.case_type is some(code) and @wanted.has(code)
+    if is_covered or is_wanted or mention.has_label {
+      number = if is_covered { mention.number.seal() } else { mention.number }
       has_blank = run.gap.chars.any(c => c.is_space())
-      all.push(Candidate { number: marked, line: @runs[at - 1].line, at, has_blank })
+      candidates.push(Candidate { number, line: @runs[at - 1].line, at, has_blank })
     }
   }
 
-  (all, is_covered)
+  Survey { candidates, roles }
 }
 
-// The redacted text, and where each run's digits or stars are in it. Excerpts are cut from this.
-// Masking one after it was cut would let a covered sequence's length decide where it stops.
-data Redacted { text: Text, spans: List<Span> }
+// Where a run's digits or stars are in the redacted text.
 data Span { start: Size, end: Size }
 
-// They're the redacted text of the first runs, and those runs' places in it.
-spec fn Scan.is_redacted(self, text: Str, spans: [Span], count: Int) -> Bool {
-  opaque
-
-  text == masked(self, count)
-    and spans.size == count
-    and (every at, span in spans {
-      span.start == text_rules.masked_start(self, at) and span.end == masked(self, at + 1).size
-    })
-    and (every span in spans {
-      span.start <= span.end and text.is_boundary(span.start) and text.is_boundary(span.end)
-    })
-    and (every later in 0..count {
-      every earlier in 0..later { spans[earlier].end <= spans[later].start }
-    })
+spec fn Scan.are_spans(self, spans: [Span], count: Int) -> Bool {
+  spans.size == count and every at, span in spans {
+    span.start == text_rules.masked_start(self, at) and span.end == masked(self, at + 1).size
+  }
 }
 
-fn Scan.redacted(self, is_covered: [Bool]) -> Redacted {
-  proved require @are_covered(is_covered, @runs.size)
-  claim @is_redacted(result.text, result.spans, @runs.size)
+// Only excerpts need these, so redacting doesn't spend time on them.
+fn Scan.spans(self, roles: [Role]) -> List<Span> {
+  proved require roles == text_rules.roles(self, @runs.size)
+  proved require every at in 0..@runs.size { masked(self, at + 1).size <= 1 << 56 }
+  claim @are_spans(result, @runs.size)
 
-  var text = "", spans = List<Span>()
+  var spans = List<Span>(), end = 0
   for at, run in @runs {
-    text.add(run.gap)
-    start = text.size
-    text.add(if is_covered[at] { writing.mask } else { run.digits })
-    spans.push(Span { start, end: text.size })
+    invariant @are_spans(spans, at) and end == masked(self, at).size
+
+    start = end + run.gap.size
+    end = start + shown_digits(run, roles[at]).size
+    spans.push(Span { start, end })
   }
 
-  Redacted { text, spans }
+  spans
 }
 
-fn Scan.with_excerpt(self, candidate: Candidate, redacted: Redacted) -> Found {
-  proved require @is_redacted(redacted.text, redacted.spans, @runs.size),
-    gives(self, candidate.at, candidate.number)
+// Excerpts are cut from the redacted text. Masking one after it was cut would let a covered
+// sequence's length decide where it stops.
+fn Scan.with_excerpt(self, candidate: Candidate, redacted: Str, spans: [Span]) -> Found {
+  proved require @is_masked(redacted, @runs.size), @are_spans(spans, @runs.size)
+  proved require gives(self, candidate.at, candidate.number)
   claim identical(result.number, candidate.number) and excerpts.is_one_line(result.excerpt)
   claim text_rules.has_excerpt(self, candidate.at, result)
 
   first = candidate.at - if candidate.number.office is none { 1 } else { 2 }
-  start = redacted.spans[first].start
-  end = redacted.spans[candidate.at].end
-  text = redacted.text
-  excerpt = excerpts.cut(text[..start], text[start..end], text[end..])
+  start = spans[first].start
+  end = spans[candidate.at].end
+  excerpt = excerpts.cut(redacted[..start], redacted[start..end], redacted[end..])
   Found { number: candidate.number, line: candidate.line, excerpt }
 }
 

@@ -248,7 +248,7 @@ pub proof fn mentions_are_what_parse_reads(scan: Scan, at: Size, stretch: Str) {
   require 0 < at < scan.runs.size - 1
   require stretch
     == scan.runs[at - 1].digits.bytes + scan.runs[at].gap.bytes + scan.runs[at].digits.bytes
-  claim if scan.read_mention(at, is_covered_at(scan, at - 2)) returns found {
+  claim if scan.read_mention(text_rules.roles(scan, at)) returns found {
     (found is not none) == (parse(stretch, scan.window) returns _)
   }
 
@@ -281,7 +281,7 @@ pub proof fn a_listed_case_is_never_missed(
     or at < 2
     or case.office == value(scan.runs[at - 2].digits)
     or is_covered_at(scan, at - 2)
-  claim if scan.read_mention(at, is_covered_at(scan, at - 2)) returns _ { is_covered_at(scan, at) }
+  claim if scan.read_mention(text_rules.roles(scan, at)) returns _ { is_covered_at(scan, at) }
 
   mentions_are_what_parse_reads(scan, at, stretch)
 }

@@ -2,6 +2,7 @@
 // the code that redacts and finds, so that one slip can't change both. A mention goes by the index
 // of its sequence's run.
 
+import ./context { Role }
 import ./excerpts
 import ./mentions { Found, Mention, Scan }
 import ./number { DocketNumber }
@@ -40,18 +41,23 @@ pub spec fn has_each_sought(scan: Scan, found: [Found]) -> Bool {
   }
 }
 
-// The mention whose sequence is this run, if there is one.
-pub spec fn mention_at(scan: Scan, at: Size) -> Mention? {
-  scan.read_mention(at, is_covered_at(scan, at - 2))
+// The roles of the first runs. Each depends on those before it, so a text is read from its start.
+pub spec fn roles(scan: Scan, count: Int) -> [Role] {
+  decreases count
+  claim result.size == if 0 <= count <= scan.runs.size { count } else { 0 }
+
+  if count <= 0 or count > scan.runs.size { return [] }
+  earlier = roles(scan, count - 1)
+  mention = scan.read_mention(earlier) else return earlier + [:no_sequence]
+  earlier + [if scan.cases.covers(mention.number) { :covered_sequence } else { :shown_sequence }]
 }
+
+// The mention whose sequence is this run, if there is one.
+pub spec fn mention_at(scan: Scan, at: Int) -> Mention? { scan.read_mention(roles(scan, at)) }
 
 // This run is the sequence of a mention that the list covers.
 pub spec fn is_covered_at(scan: Scan, at: Int) -> Bool {
-  decreases at
-
-  0 <= at < scan.runs.size
-    and scan.read_mention(at, is_covered_at(scan, at - 2)) is some(mention)
-    and scan.cases.covers(mention.number)
+  mention_at(scan, at) is some(mention) and scan.cases.covers(mention.number)
 }
 
 // The text of the first runs, with five stars for each covered sequence.
