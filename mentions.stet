@@ -6,7 +6,7 @@ import ./grammar { value }
 import ./number { DocketNumber, Natural, SealedCases }
 import ./reading
 import ./runs { Run }
-import ./text_rules { gives, gives_way, is_among, is_covered_at, masked }
+import ./text_rules { gives_way, is_among, is_covered_at, masked }
 import ./writing
 import ./years { PivotWindow }
 
@@ -20,7 +20,9 @@ pub fn Scan.new(text: Str, window: PivotWindow, cases: SealedCases, other_types:
   Scan { runs: runs.split(text), window, cases, wanted: Wanted(other_types) }
 }
 
-pub data Mention { number: DocketNumber, has_label: Bool }
+// `at` is the run of its sequence, and `start` is that of its office, or else of its year. The
+// number is never sealed, since it's the role of that sequence which says whether it's covered.
+pub data Mention { number: DocketNumber, has_label: Bool, start: Size, at: Size }
 
 // Returns none unless this run and the one before it would be read as a year and a sequence.
 fn Scan.bare_number_at(self, at: Int) -> DocketNumber? {
@@ -33,30 +35,40 @@ fn Scan.bare_number_at(self, at: Int) -> DocketNumber? {
 // The bare number at a run, with what the text beside it adds. That depends on its neighbors, so
 // the run is the first whose role isn't among those given.
 pub fn Scan.read_mention(self, roles: [Role]) -> Mention? {
-  spec at = roles.size
+  claim if result is some(mention) {
+    mention.at == roles.size
+      and 0 < mention.at < @runs.size - 1
+      and not mention.number.is_sealed
+      and mention.number.judges.is_empty()
+  }
 
   claim if result is some(mention) {
-    0 < at < @runs.size - 1 and not mention.number.is_sealed and mention.number.judges.is_empty()
+    if mention.number.office is some(office) {
+      mention.start == mention.at - 2
+        and roles[mention.start] != :covered_sequence
+        and office == value(@runs[mention.start].digits)
+    } else {
+      mention.start == mention.at - 1
+    }
   }
 
-  claim if result is some(mention) and mention.number.office is some(office) {
-    at >= 2 and roles[at - 2] != :covered_sequence and office == value(@runs[at - 2].digits)
-  }
+  at = roles.size
+  bare = try @bare_number_at(at)
+  sequence = try bare.sequence()
+  office = @office_before(at - 1, roles)
+  start = if office is none { at - 1 } else { at - 2 }
 
-  bare = try @bare_number_at(roles.size)
-  year_at = roles.size - 1
-  office = @office_before(year_at, roles)
-
-  // An office that touches the year comes after the words that introduce the mention.
-  opening = if office is not none and @runs[year_at].gap == ":" { year_at - 1 } else { year_at }
-  neighbor = roles.get(opening - 1) else :no_sequence  // The text's first digits have none.
-  introduction = context.read_introduction(neighbor, @runs[opening].gap, @wanted)
-  case_type = bare.case_type
-    else introduction.case_type
-    else context.trailing_case_type(@runs[year_at + 2].gap)
+  // The words that introduce it stand before its year, or before an office that touches its year.
+  introduced = if @runs[at - 1].gap == ":" { start } else { at - 1 }
+  neighbor = roles.get(introduced - 1) else :no_sequence  // The text's first digits have none.
+  introduction = context.read_introduction(neighbor, @runs[introduced].gap, @wanted)
+  case_type =
+    bare.case_type else introduction.case_type else context.trailing_case_type(@runs[at + 1].gap)
   Mention {
-    number: number.from_parts(office, bare.year, case_type, try bare.sequence(), []),
+    number: number.from_parts(office, bare.year, case_type, sequence, []),
     has_label: introduction.has_label,
+    start,
+    at,
   }
 }
 
@@ -133,68 +145,75 @@ pub fn Scan.find(self) -> List<Found> {
   claim text_rules.is_finding(self, result)
 
   survey = @survey()
-  all = survey.candidates
   redacted = @masked_text(survey.roles)
   spans = @spans(survey.roles)
-  is_found = choose(all)
+  is_found = survey.choose()
   var found = List<Found>()
-  for index, candidate in all {
+  for index, Candidate { mention, .. } in survey.candidates {
     if not is_found[index] { continue }
-    proof @undisplaced_leaks_nothing(all, is_found, index)
-    found.push(@with_excerpt(candidate, redacted, spans))
+    proof @undisplaced_leaks_nothing(survey, is_found, index)
+    found.push(Found {
+      number: if survey.is_covered(mention) { mention.number.seal() } else { mention.number },
+      line: @runs[mention.at - 1].line,
+      excerpt: @excerpt(mention, redacted, spans),
+    })
   }
 
-  prove every index in 0..all.size {
+  prove every index, each in survey.candidates {
     if not is_found[index] {
-      gives_way(self, all[index].at, found)
-        and (if is_covered_at(self, all[index].at) { is_covered_at(self, all[index].at - 1) })
+      gives_way(self, each.mention.at, found)
+        and (if is_covered_at(self, each.mention.at) { is_covered_at(self, each.mention.at - 1) })
     }
   } by {
-    @displaced_gives_way(all, is_found, index, found)
+    @displaced_gives_way(survey, is_found, index, found)
   }
 
   found
 }
 
-// A mention that's found unless another displaces it. It's sealed if it's covered.
-data Candidate { number: DocketNumber, line: Int, at: Size, has_blank: Bool }
-
-// They're mentions among the first runs, in order, and none that's sought is missing.
-spec fn Scan.are_candidates(self, all: [Candidate], count: Int) -> Bool {
-  (every each in all { each.at < count and gives(self, each.at, each.number) })
-    and (every each in all { each.has_blank == text_rules.has_blank_at(self, each.at) })
-    and (every later in 0..all.size {
-      every earlier in 0..later { all[earlier].at < all[later].at }
-    })
-    and (every at in 0..count {
-      if text_rules.is_sought_at(self, at) {
-        any each in all { each.at == at }
-      }
-    })
-}
+// A mention that's found unless another displaces it.
+data Candidate { mention: Mention, has_blank: Bool }
 
 // A text's candidates, and the role of each of its runs.
 data Survey { candidates: List<Candidate>, roles: List<Role> }
 
+fn Survey.is_covered(self, mention: Mention) -> Bool { @roles.get(mention.at) == :covered_sequence }
+
+// It's of the first runs. The candidates are mentions, in order, and none that's sought is missing.
+spec fn Scan.is_survey(self, survey: Survey, count: Int) -> Bool {
+  all = survey.candidates
+  survey.roles == text_rules.roles(self, count)
+    and (every each in all {
+      each.mention.at < count
+        and identical(text_rules.mention_at(self, each.mention.at), each.mention)
+        and each.has_blank == text_rules.has_blank_at(self, each.mention.at)
+    })
+    and (every later in 0..all.size {
+      every earlier in 0..later { all[earlier].mention.at < all[later].mention.at }
+    })
+    and (every at in 0..count {
+      if text_rules.is_sought_at(self, at) {
+        any each in all { each.mention.at == at }
+      }
+    })
+}
+
 fn Scan.survey(self) -> Survey {
-  claim @are_candidates(result.candidates, @runs.size)
-  claim result.roles == text_rules.roles(self, @runs.size)
+  claim @is_survey(result, @runs.size)
 
-  var candidates = List<Candidate>(), roles = List<Role>()
+  var survey = Survey { candidates: [], roles: [] }
   for at, run in @runs {
-    invariant @are_candidates(candidates, at) and roles == text_rules.roles(self, at)
+    invariant @is_survey(survey, at)
 
-    mention = @read_next(edit roles) else continue
-    is_covered = roles[at] == :covered_sequence
+    mention = @read_next(edit survey.roles) else continue
     is_wanted = mention.number.case_type is some(code) and @wanted.has(code)
-    if is_covered or is_wanted or mention.has_label {
-      number = if is_covered { mention.number.seal() } else { mention.number }
+    if survey.is_covered(mention) or is_wanted or mention.has_label {
       has_blank = run.gap.chars.any(c => c.is_space())
-      candidates.push(Candidate { number, line: @runs[at - 1].line, at, has_blank })
+      survey.candidates.push(Candidate { mention, has_blank })
     }
   }
 
-  Survey { candidates, roles }
+  survey
 }
 
 // Where a run's digits or stars are in the redacted text.
@@ -226,31 +245,37 @@ fn Scan.spans(self, roles: [Role]) -> List<Span> {
 
 // Excerpts are cut from the redacted text. Masking one after it was cut would let a covered
 // sequence's length decide where it stops.
-fn Scan.with_excerpt(self, candidate: Candidate, redacted: Str, spans: [Span]) -> Found {
+fn Scan.excerpt(self, mention: Mention, redacted: Str, spans: [Span]) -> Text {
   proved require @is_masked(redacted, @runs.size), @are_spans(spans, @runs.size)
-  proved require gives(self, candidate.at, candidate.number)
-  claim identical(result.number, candidate.number) and excerpts.is_one_line(result.excerpt)
-  claim text_rules.has_excerpt(self, candidate.at, result)
+  proved require identical(text_rules.mention_at(self, mention.at), mention)
+  claim text_rules.is_excerpt(self, mention.at, result) and excerpts.is_one_line(result)
 
-  first = candidate.at - if candidate.number.office is none { 1 } else { 2 }
-  start = spans[first].start
-  end = spans[candidate.at].end
-  excerpt = excerpts.cut(redacted[..start], redacted[start..end], redacted[end..])
-  Found { number: candidate.number, line: candidate.line, excerpt }
+  start = spans[mention.start].start
+  end = spans[mention.at].end
+  excerpts.cut(redacted[..start], redacted[start..end], redacted[end..])
+}
+
+// From the best to the worst. The earlier mention wins a tie. Covered ones all tie, blank or not,
+// since the later would show the earlier one's sequence as its year.
+type Rank = covered | without_blank | with_blank
+
+fn Survey.rank(self, candidate: Candidate) -> Rank {
+  if @is_covered(candidate.mention) { return :covered }
+  if candidate.has_blank { :with_blank } else { :without_blank }
 }
 
 // Says which candidates are found. They're settled from the best to the worst, since whether one is
 // found decides whether it displaces a worse one.
-fn choose(all: [Candidate]) -> List<Bool> {
-  claim result.size == all.size
-  claim every index in 0..all.size { result[index] != is_displaced(all, result, index) }
+fn Survey.choose(self) -> List<Bool> {
+  claim result.size == @candidates.size
+  claim every index in 0..result.size { result[index] != @is_displaced(result, index) }
 
-  var is_found = List.filled(all.size, false)
-  for rank in 0..3 {
-    for index, own in all {
-      invariant are_settled(all, is_found, rank, index)
+  var is_found = List.filled(@candidates.size, false)
+  for rank in Rank.all {
+    for index, own in @candidates {
+      invariant @are_settled(is_found, Int(rank), index)
 
-      if own.rank() == rank { is_found[index] = not is_displaced(all, is_found, index) }
+      if @rank(own) == rank { is_found[index] = not @is_displaced(is_found, index) }
     }
   }
 
@@ -259,68 +284,64 @@ fn choose(all: [Candidate]) -> List<Bool> {
 
 // Each candidate of a better rank, and each of this rank among the first ones, is found unless it's
 // displaced. No other is found yet.
-spec fn are_settled(all: [Candidate], is_found: [Bool], rank: Int, count: Int) -> Bool {
-  is_found.size == all.size and every index, own in all {
+spec fn Survey.are_settled(self, is_found: [Bool], rank: Int, count: Int) -> Bool {
+  is_found.size == @candidates.size and every index, own in @candidates {
     is_found[index]
-      == ((own.rank() < rank or (own.rank() == rank and index < count))
-        and not is_displaced(all, is_found, index))
+      == ((Int(@rank(own)) < rank or (Int(@rank(own)) == rank and index < count))
+        and not @is_displaced(is_found, index))
   }
 }
 
 // Only the nearest on each side can share digits with it, since no mention has a colon between its
 // year and its sequence.
-fn is_displaced(all: [Candidate], is_found: [Bool], index: Size) -> Bool {
-  proved require index < all.size, is_found.size == all.size
+fn Survey.is_displaced(self, is_found: [Bool], index: Size) -> Bool {
+  proved require index < @candidates.size, is_found.size == @candidates.size
 
-  own = all[index]
-  loses_to_earlier = all.get(index - 1) is some(earlier)
-    and (is_found[index - 1] or earlier.number.is_sealed)
-    and shares_digits(earlier, own)
-    and earlier.rank() <= own.rank()
-  loses_to_later = all.get(index + 1) is some(later)
-    and (is_found[index + 1] or later.number.is_sealed)
-    and shares_digits(own, later)
-    and later.rank() < own.rank()
+  own = @candidates[index]
+  loses_to_earlier = @candidates.get(index - 1) is some(earlier)
+    and shares_digits(earlier.mention, own.mention)
+    and (is_found[index - 1] or @is_covered(earlier.mention))
+    and Int(@rank(earlier)) <= Int(@rank(own))
+  loses_to_later = @candidates.get(index + 1) is some(later)
+    and shares_digits(own.mention, later.mention)
+    and (is_found[index + 1] or @is_covered(later.mention))
+    and Int(@rank(later)) < Int(@rank(own))
   loses_to_earlier or loses_to_later
 }
 
-// Says whether the earlier one's sequence is the later one's year or office.
-fn shares_digits(earlier: Candidate, later: Candidate) -> Bool {
-  later.at - earlier.at == 1 or (later.at - earlier.at == 2 and later.number.office is not none)
-}
+fn shares_digits(earlier: Mention, later: Mention) -> Bool { later.start <= earlier.at }
 
-// The lower is better, and the earlier wins a tie. Covered ones all tie, blank or not, since the
-// later would show the earlier one's sequence as its year.
-fn Candidate.rank(self) -> Int {
-  if @number.is_sealed { 0 } else if @has_blank { 2 } else { 1 }
-}
+proof fn Scan.undisplaced_leaks_nothing(self, survey: Survey, is_found: [Bool], index: Size) {
+  spec all = survey.candidates
 
-proof fn Scan.undisplaced_leaks_nothing(self, all: [Candidate], is_found: [Bool], index: Size) {
-  require @are_candidates(all, @runs.size), index < all.size, is_found.size == all.size
-  require not is_displaced(all, is_found, index)
-  claim not text_rules.would_leak(self, all[index].at)
+  require @is_survey(survey, @runs.size), index < all.size, is_found.size == all.size
+  require not survey.is_displaced(is_found, index)
+
+  claim not text_rules.would_leak(self, all[index].mention.at)
 
   // An office is never a covered sequence. If the year is one, its mention is the candidate just
   // before this, and would displace it.
-  at = all[index].at
-  prove if is_covered_at(self, at - 1) { index > 0 and all[index - 1].at == at - 1 }
+  at = all[index].mention.at
+  prove if is_covered_at(self, at - 1) { index > 0 and all[index - 1].mention.at == at - 1 }
 }
 
 proof fn Scan.displaced_gives_way(
   self,
-  all: [Candidate],
+  survey: Survey,
   is_found: [Bool],
   index: Size,
   found: [Found],
 ) {
-  require @are_candidates(all, @runs.size), index < all.size, is_found.size == all.size
+  spec all = survey.candidates
+
+  require @is_survey(survey, @runs.size), index < all.size, is_found.size == all.size
   require every other in 0..all.size {
-    if is_found[other] { is_among(self, all[other].at, found) }
+    if is_found[other] { is_among(self, all[other].mention.at, found) }
   }
 
-  spec at = all[index].at
-  claim if is_displaced(all, is_found, index) { gives_way(self, at, found) }
-  claim if is_displaced(all, is_found, index) and is_covered_at(self, at) {
+  spec at = all[index].mention.at
+  claim if survey.is_displaced(is_found, index) { gives_way(self, at, found) }
+  claim if survey.is_displaced(is_found, index) and is_covered_at(self, at) {
     is_covered_at(self, at - 1)
   }
 }

@@ -22,7 +22,9 @@ pub spec fn is_finding(scan: Scan, found: [Found]) -> Bool {
 pub spec fn are_safe_mentions(scan: Scan, found: [Found]) -> Bool {
   every each in found {
     any at in 0..scan.runs.size {
-      gives(scan, at, each.number) and not would_leak(scan, at) and has_excerpt(scan, at, each)
+      gives(scan, at, each.number)
+        and not would_leak(scan, at)
+        and is_excerpt(scan, at, each.excerpt)
     }
   }
 }
@@ -105,17 +107,18 @@ pub spec fn would_leak(scan: Scan, at: Size) -> Bool {
 }
 
 // The excerpt is cut from the redacted text, around all from the office or year to this sequence.
-pub spec fn has_excerpt(scan: Scan, at: Size, found: Found) -> Bool {
+pub spec fn is_excerpt(scan: Scan, at: Size, excerpt: Str) -> Bool {
   opaque
 
-  start = masked_start(scan, if found.number.office is none { at - 1 } else { at - 2 })
+  mention = mention_at(scan, at) else return false
+  start = masked_start(scan, if mention.number.office is none { at - 1 } else { at - 2 })
   end = masked(scan, at + 1).size
   any text: Str {
     text == masked(scan, scan.runs.size)
       and start <= end
       and text.is_boundary(start)
       and text.is_boundary(end)
-      and found.excerpt == excerpts.cut(text[..start], text[start..end], text[end..])
+      and excerpt == excerpts.cut(text[..start], text[start..end], text[end..])
   }
 }
 
