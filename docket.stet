@@ -6,9 +6,11 @@ must be proved
 must not panic
 must terminate
 
+import ./finding
 import ./mentions { Scan }
 import ./number
 import ./reading
+import ./redacting
 import ./text_rules
 import ./writing
 import ./years
@@ -25,7 +27,7 @@ pub type Year = years.Year
 pub type ParseError = reading.ParseError
 pub type Style = writing.Style
 pub type Form = writing.Form
-pub type Found = mentions.Found
+pub type Found = finding.Found
 
 // Reads a docket number in any of the styles that README.md lists. The window resolves a two-digit
 // year, and a four-digit one has to be from 1900 to 2199.
@@ -63,7 +65,7 @@ pub fn redact(
 ) -> Text {
   claim text_rules.is_redaction(Scan(text, window, cases, other_types), result)
 
-  Scan(text, window, cases, other_types).redact()
+  redacting.redact(Scan(text, window, cases, other_types))
 }
 
 // Returns the numbers that a text mentions, in its order and without judges. Those that the list
@@ -78,5 +80,5 @@ pub fn find(
   claim every each in result { each.number.is_sealed == cases.covers(each.number) }
   claim text_rules.is_finding(Scan(text, window, cases, other_types), result)
 
-  Scan(text, window, cases, other_types).find()
+  finding.find(Scan(text, window, cases, other_types))
 }

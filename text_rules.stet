@@ -4,7 +4,8 @@
 
 import ./context { Role }
 import ./excerpts
-import ./mentions { Found, Mention, Scan }
+import ./finding { Found }
+import ./mentions { Mention, Scan }
 import ./number { DocketNumber }
 
 // What `redact` promises.
