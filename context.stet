@@ -44,7 +44,7 @@ const skipped = ascii_set(" \t\n\u{b}\u{c}\r.-:#")
 // sealed civil case before it would be missed. A real underscore mustn't pass for a letter, so it
 // becomes a question mark, which ends a word.
 fn mark_accents(gap: Str) -> List<u8> {
-  gap.char_list().map(c => {
+  gap.chars.map(c => {
     if is_accented(c) { '_' } else if c == '_' { '?' } else { reading.plain_capital(c) }
   })
 }

@@ -10,6 +10,7 @@ pub fn redact(scan: Scan) -> Text {
   claim text_rules.is_redaction(scan, result)
 
   var roles = List<Role>()
+  roles.reserve(scan.runs.size)
   for at in 0..scan.runs.size {
     invariant roles == text_rules.roles(scan, at)
 
