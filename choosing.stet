@@ -17,6 +17,7 @@ pub fn Survey.new(scan: Scan) -> Survey {
   claim is_survey(scan, result, scan.runs.size)
 
   var survey = Survey { candidates: [], roles: [] }
+  survey.roles.reserve(scan.runs.size)
   for at, run in scan.runs {
     invariant is_survey(scan, survey, at)
 

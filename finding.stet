@@ -18,8 +18,17 @@ pub fn find(scan: Scan) -> List<Found> {
   redacted = redacting.masked_text(scan, survey.roles)
   spans = redacting.spans_of(scan, survey.roles)
   is_found = survey.choose()
+  proof text_rules.roles_say_what_is_covered(scan, scan.runs.size)
   var found = List<Found>()
   for index, candidate in survey.candidates {
+    invariant text_rules.are_safe_mentions(scan, found)
+    invariant every each in found { excerpts.is_one_line(each.excerpt) }
+    invariant every done in 0..index {
+      if is_found[done] {
+        text_rules.is_among(scan, survey.candidates[done].mention.at, found)
+      }
+    }
+
     if not is_found[index] { continue }
     proof choosing.undisplaced_leaks_nothing(scan, survey, is_found, index)
     mention = candidate.mention
@@ -28,6 +37,8 @@ pub fn find(scan: Scan) -> List<Found> {
       line: scan.runs[mention.at - 1].line,
       excerpt: excerpt(scan, mention, redacted, spans),
     })
+
+    prove text_rules.gives(scan, mention.at, found[found.size - 1].number)
   }
 
   prove every index, each in survey.candidates {

@@ -32,7 +32,7 @@ fn Scan.bare_number_at(self, at: Int) -> DocketNumber? {
 
 // Takes the roles of the first runs, and returns the mention that ends at the next. It's the bare
 // number there, with what the text beside it adds.
-pub inline fn Scan.read_mention(self, roles: [Role]) -> Mention? {
+pub fn Scan.read_mention(self, roles: [Role]) -> Mention? {
   claim if result is some(mention) {
     mention.at == roles.size
       and 0 < mention.at < @runs.size - 1
@@ -80,8 +80,7 @@ fn Scan.office_before(self, year_at: Size, roles: [Role]) -> Natural? {
 }
 
 // Adds the next run's role to those of the runs before it, and returns the mention that ends there.
-// This is the one place that asks the list whether a mention is covered. It and
-// `read_mention` are inline for speed, since most runs of digits aren't mentions.
+// This is the one place that asks the list whether a mention is covered. It's inline for speed.
 pub inline fn Scan.read_next(self, edit roles: List<Role>) -> Mention? {
   proved require roles.size < @runs.size, roles == text_rules.roles(self, roles.size)
   claim roles.size == (old roles).size + 1 and roles == text_rules.roles(self, roles.size)

@@ -20,7 +20,8 @@ pub fn redact(scan: Scan) -> Text {
   masked_text(scan, roles)
 }
 
-pub fn masked_text(scan: Scan, roles: [Role]) -> Text {
+// It's inline for speed.
+pub inline fn masked_text(scan: Scan, roles: [Role]) -> Text {
   proved require roles == text_rules.roles(scan, scan.runs.size)
   claim is_masked(scan, result, scan.runs.size)
 
@@ -49,6 +50,7 @@ pub fn spans_of(scan: Scan, roles: [Role]) -> List<Span> {
   claim are_spans(scan, result, scan.runs.size)
 
   var spans = List<Span>(), end = 0
+  spans.reserve(scan.runs.size)
   for at, run in scan.runs {
     invariant are_spans(scan, spans, at) and end == masked(scan, at).size
 

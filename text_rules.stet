@@ -63,6 +63,17 @@ pub spec fn is_covered_at(scan: Scan, at: Int) -> Bool {
   mention_at(scan, at) is some(mention) and scan.cases.covers(mention.number)
 }
 
+// The roles say which runs are covered, however far the text has been read.
+pub proof fn roles_say_what_is_covered(scan: Scan, count: Int) {
+  require 0 <= count <= scan.runs.size
+  decreases count
+  claim every at in 0..count {
+    (roles(scan, count)[at] == :covered_sequence) == is_covered_at(scan, at)
+  }
+
+  if count > 0 { roles_say_what_is_covered(scan, count - 1) }
+}
+
 // The text of the first runs, with five stars for each covered sequence.
 pub spec fn masked(scan: Scan, count: Int) -> [u8] {
   decreases count
