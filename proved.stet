@@ -244,6 +244,10 @@ pub proof fn redacted_numbers_are_refused(number: DocketNumber, style: Style, wi
 
 // Two runs of digits are a mention exactly when `parse` reads them, with the gap between them. So
 // nothing around them can hide it, or change its year, its sequence or a case type in that gap.
+//
+// This law and the next spell out the body of `mention_at`, in order to say that `read_mention`
+// returns. It builds a text, so it could run out of memory, and the prover won't suppose that a
+// call inside a spec function returns.
 pub proof fn mentions_are_what_parse_reads(scan: Scan, at: Size, stretch: Str) {
   require 0 < at < scan.runs.size - 1
   require stretch
@@ -262,7 +266,8 @@ pub proof fn mentions_are_what_parse_reads(scan: Scan, at: Size, stretch: Str) {
 
 // No misread word can get a listed case published, if its type is between its year and its
 // sequence. If it's listed with an office, the digits before its year have to be that office, or
-// else be masked, since a reader then sees no other office.
+// else be masked, since a reader then sees no other office. The law above says why this one calls
+// `read_mention` itself.
 pub proof fn a_listed_case_is_never_missed(
   scan: Scan,
   at: Size,
