@@ -80,7 +80,7 @@ fn just_before(text: [u8]) -> JustBefore {
 
 // Whether a run of digits is a mention's sequence. That decides what the next mention may take:
 // - A covered sequence is never an office, since the next number would show it.
-// - A word that one hyphen joins to a sequence is that mention's, and never the next one's type.
+// - A word that one hyphen joins to a sequence is that mention's, and doesn't introduce the next.
 pub table Role     | may_be_office: Bool | keeps_joined_word: Bool {
   no_sequence      | true                | false
   shown_sequence   | true                | true

@@ -39,11 +39,11 @@ pub proof fn undisplaced_leaks_nothing(scan: Scan, survey: Survey, is_found: [Bo
 
   claim not text_rules.would_leak(scan, all[index].mention.at)
 
+  text_rules.roles_say_what_is_covered(scan, scan.runs.size)
+
   // An office is never a covered sequence. If the year is one, its mention is the candidate just
   // before this, and would displace it.
   at = all[index].mention.at
-  text_rules.roles_say_what_is_covered(scan, at)
-  text_rules.roles_say_what_is_covered(scan, scan.runs.size)
   prove if is_covered_at(scan, at - 1) { index > 0 and all[index - 1].mention.at == at - 1 }
 }
 
@@ -67,6 +67,5 @@ pub proof fn displaced_gives_way(
     is_covered_at(scan, at - 1)
   }
 
-  text_rules.roles_say_what_is_covered(scan, at)
   text_rules.roles_say_what_is_covered(scan, scan.runs.size)
 }
